@@ -1,0 +1,72 @@
+// Returns how many of which pieces one needs, with their names in alphabetical order.
+fn needs_of(model: Model, name: Str) -> Text {
+  piece = model.pieces[model.find(name) else panic("{name} is missing")]
+  "{piece.required} of {piece.needs.map(need => model.pieces[need].name).sorted().join(" ")}"
+}
+
+test "pieces may come in any order, among comments and blank lines" {
+  model = parse("""
+    # The whole shop
+    service shop needs all of db web
+    service db needs 2 of a b c  # a quorum
+
+    service web needs any of a b\r
+      component a needs rack
+    component b
+    component c
+    component rack
+    """)
+  expect needs_of(model, "shop") == "2 of db web"
+  expect needs_of(model, "db") == "2 of a b c"
+  expect needs_of(model, "web") == "1 of a b"
+  expect needs_of(model, "a") == "1 of rack"
+  expect needs_of(model, "rack") == "0 of "
+
+  components = model.pieces.filter(piece => piece.is_component).map(piece => piece.name)
+  expect components.sorted() == ["a", "b", "c", "rack"]
+}
+
+test "a line has to have one of the known shapes" {
+  line = each(
+    "rack a",
+    "component",
+    "service s",
+    "component a b",
+    "service s needs",
+    "service s needs a b",
+    "service s needs all of",
+  )
+  expect parse("\n{line}") fails :bad_line(2)
+}
+
+test "a count has to be one that the needs can both meet and miss" {
+  count = each("0", "3", "-1", "most", "99999999999999999999")
+  expect parse("component a\ncomponent b\nservice s needs {count} of a b") fails :bad_count(3)
+}
+
+test "names are short and plain" {
+  expect parse("component eu-1/Rack_2.a:{"x".repeat(50)}").pieces.size == 1
+
+  name = each("x".repeat(65), "caf\u{e9}", "a,b")
+  expect parse("component {name}") fails :bad_name(1)
+  expect parse("service s needs {name}") fails :bad_name(1)
+}
+
+test "a cycle is refused, and only its own pieces are named" {
+  expect parse("component a needs a") fails :cycle(["a"])
+  expect parse("service s needs a\ncomponent a needs b\ncomponent b needs a") fails :cycle(
+    ["a", "b"] | ["b", "a"]
+  )
+}
+
+test "a model may be a chain as long as the limit, and no longer" {
+  chain = List.filled_by(max_pieces - 1, i => "component c{i} needs c{i + 1}\n").join("")
+  source = "{chain}component c{max_pieces - 1}\n"
+  expect parse(source).pieces.size == max_pieces
+  expect parse("{source}component extra") fails :too_many_pieces
+}
+
+expect parse("component a\nservice s needs 2 of a a") fails :repeated_need(2, "a")
+expect parse("component a\ncomponent a") fails :repeated_piece(2, "a")
+expect parse("component a\nservice s needs any of a b") fails :unknown_need(2, "b")
+expect parse("# nothing\n") fails :empty
