@@ -1,5 +1,8 @@
 // These tests run the real main on a simulated network, disk and clock.
-import server/scenarios { checkpoint, send_sigterm, write_bytes }
+import tasks
+import server/scenarios {
+  checkpoint, close, power_loss, send_sigterm, set_disk_fault, start, write_bytes,
+}
 
 with scenarios
 
@@ -15,6 +18,12 @@ fn send(connection: Str, request: Str) -> Text {
 fn receive(connection: Str) -> Text {
   write_bytes(connection, "", 1s).bytes().utf8_lossy().trim_end()
 }
+
+fn upload(connection: Str, name: Str, source: Str) -> Text {
+  send(connection, "upload {name}\n{source}\nend")
+}
+
+// ## Connections
 
 test "a new server has no models" {
   with_server(() => { expect send("ann", "models") == "ok 0" })
@@ -36,5 +45,78 @@ test "a shutdown doesn't wait for an idle client" {
     expect since.exit_codes() == [0]
     expect checkpoint().at - since.at < 1000
     expect receive("ann") == "bye shutdown"
+  })
+}
+
+// ## Models
+
+test "clients share the models, and can replace and delete them" {
+  with_server(() => {
+    expect upload("ann", "shop", "component a  # old\nservice s needs a") == "saved 2"
+    expect upload("ann", "mail", "component m") == "saved 1"
+    expect send("bo", "models") == "ok 2\nmail\nshop"
+    expect send("bo", "show shop") == "ok 2\ncomponent a  # old\nservice s needs a"
+
+    expect upload("bo", "shop", "component b") == "saved 1"
+    expect send("ann", "show shop") == "ok 1\ncomponent b"
+
+    expect send("ann", "delete shop") == "deleted"
+    expect send("bo", "delete shop") == "error no_such_model"
+    expect send("bo", "show shop") == "error no_such_model"
+  })
+}
+
+test "a model that's refused, too large or cut off doesn't replace the saved one" {
+  with_server(() => {
+    expect upload("ann", "shop", "component a") == "saved 1"
+    expect upload("ann", "shop", "component a needs b") == "error bad_model line 1: b isn't defined"
+
+    expect send("bo", "upload shop\ncomponent b") == ""
+    close("bo")
+
+    comment = "# {"x".repeat(600_000)}\n"
+    expect upload("cy", "shop", "{comment}{comment}component c") == "bye too_long"
+    expect send("ann", "show shop") == "ok 1\ncomponent a"
+  })
+}
+
+test "no model can have an overlong name" {
+  with_server(() => {
+    name = "x".repeat(10_000)
+    expect upload("ann", name, "component a").starts_with("error bad_model a name is")
+    expect send("ann", "show {name}") == "error no_such_model"
+    expect send("ann", "delete {name}") == "error no_such_model"
+  })
+}
+
+test "an upload that doesn't fit on the disk is refused" {
+  with_server(() => {
+    expect upload("ann", "shop", "component a") == "saved 1"
+    set_disk_fault(:full)
+    expect upload("ann", "mail", "component b") == "error not_saved"
+    expect send("ann", "models") == "ok 1\nshop"
+    set_disk_fault(:ok)
+  })
+}
+
+test "whatever fails, an upload is saved whole or not at all, and a confirmed one is kept" {
+  with_server(() => {
+    expect upload("ann", "shop", "component a") == "saved 1"
+    reply = simulate(() => upload("ann", "shop", "component b\ncomponent c"))
+    power_loss()
+    start([])
+
+    shown = send("bo", "show shop")
+    was_saved = shown == "ok 2\ncomponent b\ncomponent c" and reply != "error not_saved"
+    was_dropped = shown == "ok 1\ncomponent a" and reply != "saved 2"
+    expect was_saved or was_dropped
+  })
+}
+
+test "when clients delete a model at once, just one of them succeeds" {
+  with_server(() => {
+    expect upload("ann", "shop", "component a") == "saved 1"
+    replies = simulate(only: [], () => tasks.map_index(3, i => send("client-{i}", "delete shop")))
+    expect replies.sorted() == ["deleted", "error no_such_model", "error no_such_model"]
   })
 }

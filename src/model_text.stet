@@ -7,8 +7,11 @@
 import graph
 import ./model { Model, Piece }
 
-pub const max_name_size = 64
-pub const max_pieces = 10_000
+const max_name_size = 64
+const max_pieces = 10_000
+
+pub const name_rule: Text =
+  "a name is up to {max_name_size} letters, digits and characters from -_.:/"
 
 pub type ModelError =
   | bad_line(line: Int)
@@ -25,8 +28,7 @@ pub ModelError is Shown {
   fn text(self) -> Text {
     match self {
       :bad_line(line) => "line {line}: expected `component NAME`, or `component|service NAME needs all|any|COUNT of NAME...`"
-      :bad_name(line) =>
-        "line {line}: a name is up to {max_name_size} letters, digits and characters from -_.:/"
+      :bad_name(line) => "line {line}: {name_rule}"
       :bad_count(line) => "line {line}: expected all, any, or a count from 1 to the number of needs"
       :repeated_need(line, name) => "line {line}: {name} is listed twice"
       :repeated_piece(line, name) => "line {line}: {name} is already defined"
