@@ -1,8 +1,10 @@
 // Carries out the requests. Each function returns its reply, or fails with a Refusal.
 import cores
 import ./catalog
+import ./model { Model, PieceId }
 import ./model_text
-import ./protocol { Refusal }
+import ./outage { Outage }
+import ./protocol { Refusal, Target }
 
 pub fn upload(name: Str, source: Str) -> Text {
   if not model_text.is_name(name) { fail Refusal.bad_model(model_text.name_rule) }
@@ -24,4 +26,35 @@ pub fn show(name: Str) -> Text { protocol.listing(catalog.source_of(name)) }
 pub fn delete(name: Str) -> Text {
   catalog.delete(name)
   "deleted\n"
+}
+
+pub fn check(target: Target, broken: [Text]) -> Text {
+  model = load(target.model)
+  cores.compute(() => describe_outage(model, target.service, broken)) else fail Refusal.interrupted
+}
+
+fn describe_outage(model: Frozen<Model>, service_name: Str, broken: [Text]) -> Text {
+  service = find_piece(model, service_name)
+  var outage = Outage.of(model, broken.map(name => find_component(model, name)))
+  repairs = outage.single_repairs(service) else return "up\n"
+  "down{model.names(repairs).map(name => " {name}").join("")}\n"
+}
+
+fn load(name: Str) -> Frozen<Model> {
+  source = catalog.source_of(name)
+  model = cores.compute(() => Frozen.of(model_text.parse(source))) catch _ {
+    panic("only a valid model is saved")
+  }
+
+  model else fail Refusal.interrupted
+}
+
+fn find_piece(model: Model, name: Str) -> PieceId {
+  model.find(name) else fail Refusal.no_such_piece(name)
+}
+
+fn find_component(model: Model, name: Str) -> PieceId {
+  id = find_piece(model, name)
+  if not model.pieces[id].is_component { fail Refusal.not_a_component(name) }
+  id
 }

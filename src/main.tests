@@ -6,6 +6,19 @@ import server/scenarios {
 
 with scenarios
 
+// Three copies of a database, two of which share a rack. Both racks are on the same two feeds.
+const shop = """
+  component feed-a
+  component feed-b
+  component rack-1 needs any of feed-a feed-b
+  component rack-2 needs any of feed-a feed-b
+  component db-1 needs rack-1
+  component db-2 needs rack-1
+  component db-3 needs rack-2
+  service reads needs any of db-1 db-2 db-3
+  service writes needs 2 of db-1 db-2 db-3
+  """
+
 fn with_server(scenario: fn()) {
   scenarios.run(main, settings: ["--port", "8090", "--data", "data"], scenario)
 }
@@ -118,5 +131,31 @@ test "when clients delete a model at once, just one of them succeeds" {
     expect upload("ann", "shop", "component a") == "saved 1"
     replies = simulate(only: [], () => tasks.map_index(3, i => send("client-{i}", "delete shop")))
     expect replies.sorted() == ["deleted", "error no_such_model", "error no_such_model"]
+  })
+}
+
+// ## Questions
+
+test "a check says whether a service is down, and which single repairs would bring it back" {
+  with_server(() => {
+    expect upload("ann", "shop", shop) == "saved 9"
+    expect send("ann", "check shop writes") == "up"
+    expect send("ann", "check shop reads rack-1 feed-a") == "up"
+    expect send("ann", "check shop writes rack-1 feed-a") == "down rack-1"
+    expect send("ann", "check shop reads rack-1 db-3") == "down db-3 rack-1"
+    expect send("ann", "check shop writes db-1 db-2 db-3") == "down"
+    expect send("ann", "check shop writes db-1 db-1") == "up"
+    expect send("ann", "check shop rack-1 rack-1") == "down rack-1"
+  })
+}
+
+test "a check refuses a name that it can't use, and doesn't answer without it" {
+  with_server(() => {
+    expect upload("ann", "shop", shop) == "saved 9"
+    expect send("ann", "check mail writes") == "error no_such_model"
+    expect send("ann", "check shop write") == "error no_such_piece write"
+    expect send("ann", "check shop writes rack1") == "error no_such_piece rack1"
+    expect send("ann", "check shop writes reads") == "error not_a_component reads"
+    expect send("ann", "check shop") == "error usage check MODEL SERVICE [COMPONENT...]"
   })
 }

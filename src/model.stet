@@ -18,6 +18,9 @@ pub fn Model.new() -> Model { Model {} }
 
 pub fn Model.find(self, name: Str) -> PieceId? { @ids.get(name) }
 
+// Returns the pieces' names in alphabetical order.
+pub fn Model.names(self, ids: [PieceId]) -> List<Text> { ids.map(id => @pieces[id].name).sorted() }
+
 pub fn Model.add(edit self, take piece: Piece) {
   require not @ids.has(piece.name)
   require piece.required <= piece.needs.size

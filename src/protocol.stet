@@ -1,6 +1,14 @@
 // The requests that a client can send, and the ways that they're refused.
 
-pub type Request = upload(model: Text) | models | show(model: Text) | delete(model: Text)
+// The piece that a question is about.
+pub data Target { model: Text, service: Text }
+
+pub type Request =
+  | upload(model: Text)
+  | models
+  | show(model: Text)
+  | delete(model: Text)
+  | check(target: Target, broken: List<Text>)
 
 // A line that doesn't begin with a command.
 pub data UnknownCommand {}
@@ -9,6 +17,8 @@ pub type Refusal =
   | usage(Text)
   | bad_model(reason: Text)
   | no_such_model
+  | no_such_piece(Text)
+  | not_a_component(Text)
   | too_many_models
   | interrupted
   | not_saved
@@ -19,6 +29,8 @@ pub fn Refusal.reply(self) -> Text {
     :usage(form) => "error usage {form}\n"
     :bad_model(reason) => "error bad_model {reason}\n"
     :no_such_model => "error no_such_model\n"
+    :no_such_piece(name) => "error no_such_piece {name}\n"
+    :not_a_component(name) => "error not_a_component {name}\n"
     :too_many_models => "error too_many_models\n"
     :interrupted => "error interrupted\n"
     :not_saved => "error not_saved\n"
@@ -27,7 +39,8 @@ pub fn Refusal.reply(self) -> Text {
 }
 
 pub fn parse(line: Str) -> Request {
-  match line.words().list() {
+  words = line.words().list()
+  match words {
     ["upload", model] => :upload(model)
     ["upload", ..] => fail Refusal.usage("upload MODEL")
     ["models"] => :models
@@ -36,6 +49,9 @@ pub fn parse(line: Str) -> Request {
     ["show", ..] => fail Refusal.usage("show MODEL")
     ["delete", model] => :delete(model)
     ["delete", ..] => fail Refusal.usage("delete MODEL")
+    ["check", model, service, ..] =>
+      :check(Target { model, service }, words[3..].map(word => copy word))
+    ["check", ..] => fail Refusal.usage("check MODEL SERVICE [COMPONENT...]")
     else => fail UnknownCommand {}
   }
 }

@@ -37,6 +37,7 @@ fn respond(edit connection: listener.Connection, request: protocol.Request) -> T
     :models => commands.models()
     :show(model) => commands.show(model)
     :delete(model) => commands.delete(model)
+    :check(target, broken) => commands.check(target, broken)
   }
 }
 
