@@ -85,3 +85,10 @@ pub fn Sketch.is_stopped_by(self, broken: [Int]) -> Bool {
 pub fn Sketch.single_repairs(self, broken: [Int]) -> List<Int> {
   broken.filter(member => not @is_stopped_by(broken.filter(other => other != member)))
 }
+
+// Returns each minimal combination that stops the service, as its members' names.
+pub fn Sketch.combinations(self) -> List<List<Text>> {
+  @outages()
+    .filter(broken => @is_stopped_by(broken) and @single_repairs(broken) == broken)
+    .map(broken => names(broken))
+}

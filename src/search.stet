@@ -1,0 +1,84 @@
+// Finds the minimal combinations that stop a service, smallest first.
+//
+// There's a pass for each size. A pass walks a tree of branches, depth first, and splits each one
+// on a fact: first it's assumed to hold, and then not to. The two halves share no combination, so
+// nothing has to be remembered about those that were found, and a search's memory doesn't grow.
+import ./branch { Assumption, Branch, Fact }
+import ./model { Model, PieceId }
+
+pub type Search {
+  branch: Branch,
+
+  // Every combination of up to this size has been found. The current pass is for the next size.
+  pub readonly finished_size: Size = 0,
+
+  // Every combination of any size has been found.
+  pub readonly is_complete: Bool = false,
+
+  // The least that a combination's size could be, in the branches that this pass has put off.
+  next_size: Size? = none,
+}
+
+// What to do with a branch.
+type Verdict = found(List<PieceId>) | nothing_new | put_off(least_size: Size) | split(Fact)
+
+pub fn Search.new(model: Frozen<Model>, service: PieceId) -> Search {
+  Search { branch: Branch(model, service) }
+}
+
+// Examines one branch, and returns the members of the combination that it found there, if any.
+pub fn Search.step(edit self) -> List<PieceId>? {
+  require not @is_complete
+
+  match examine(edit @branch, @finished_size + 1) {
+    :split(fact) => @branch.assume(Assumption { fact, holds: true })
+    :nothing_new => @leave_branch()
+    :put_off(least_size) => {
+      @next_size = min(@next_size else least_size, least_size)
+      @leave_branch()
+    }
+    :found(members) => {
+      @leave_branch()
+      return members
+    }
+  }
+
+  none
+}
+
+// Moves to the next branch of this pass, or if there isn't one, to the start of the next pass.
+fn Search.leave_branch(edit self) {
+  while @branch.retract() is some(latest) {
+    if latest.holds { return @branch.assume(Assumption { ..latest, holds: false }) }
+  }
+
+  if @next_size.take() is some(size) { @finished_size = size - 1 } else { @is_complete = true }
+}
+
+fn examine(edit branch: Branch, size: Size) -> Verdict {
+  if not branch.worst.down[branch.service] { return :nothing_new }
+
+  members = branch.best.members()
+  if branch.best.down[branch.service] {
+    return if members.size == size and branch.is_best_minimal() {
+      :found(members)
+    } else {
+      :nothing_new
+    }
+  }
+
+  if members.size >= size { return :put_off(members.size + 1) }
+  :split(:breaks(undecided_component(branch)))
+}
+
+// Walks down from the service, through pieces that could go either way.
+fn undecided_component(branch: Branch) -> PieceId {
+  var id = branch.service
+  while not branch.worst.broken[id] {
+    needs = branch.best.model.pieces[id].needs
+    id = needs.first_where(need => branch.worst.down[need] and not branch.best.down[need])
+      else panic("a piece that can't break is only in doubt if a need of it is")
+  }
+
+  id
+}

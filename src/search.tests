@@ -1,0 +1,61 @@
+import ./model_text
+import ./sketch { Sketch }
+
+fn start(source: Str, service: Str) -> Search {
+  model = Frozen.of(model_text.parse(source))
+  Search(model, model.find(service) else panic("{service} is missing"))
+}
+
+fn Search.names(self, members: [PieceId]) -> List<Text> { @branch.best.model.names(members) }
+
+// Returns all the combinations that stop the piece named "s", in alphabetical order.
+fn combinations(source: Str) -> List<Text> {
+  var search = start(source, "s"), found = List<Text>()
+  while not search.is_complete {
+    if search.step() is some(members) { found.push(search.names(members).join(" ")) }
+  }
+
+  found.sorted()
+}
+
+test "three copies in one rack are stopped by that rack alone" {
+  source = """
+    component rack
+    component a needs rack
+    component b needs rack
+    component c needs rack
+    service s needs any of a b c
+    component unrelated
+    """
+  expect combinations(source) == ["a b c", "rack"]
+}
+
+test "a component that only matters when the service is already down is in no combination" {
+  source = """
+    component a
+    component b
+    service either needs any of a b
+    service s needs all of a either
+    """
+  expect combinations(source) == ["a"]
+}
+
+expect combinations("component s") == ["s"]
+
+fn expect_plain_answers(plain: Sketch) {
+  expected = plain.combinations().sorted()
+  var search = start(plain.source(), plain.service()), found = List<List<Text>>()
+  while not search.is_complete {
+    if search.step() is some(members) { found.push(search.names(members)) }
+
+    // This is what the search would claim if it were interrupted here.
+    expect expected.all(members => members.size > search.finished_size or found.has(members))
+  }
+
+  expect found.is_sorted_by(members => members.size)
+  expect found.sorted() == expected
+}
+
+test "a search finds just what trying every outage finds, smallest first" (seed: u64) {
+  for offset in 0..20 { expect_plain_answers(Sketch(seed *% 20 +% u64(offset))) }
+}
