@@ -27,20 +27,16 @@ pub fn Branch.new(model: Frozen<Model>, service: PieceId) -> Branch {
 }
 
 pub fn Branch.assume(edit self, assumption: Assumption) {
-  if assumption.fact is :breaks(id) {
-    if assumption.holds { @best.set_broken(id, true) } else { @worst.set_broken(id, false) }
-  }
-
+  :breaks(id) = assumption.fact
+  if assumption.holds { @best.set_broken(id, true) } else { @worst.set_broken(id, false) }
   @assumptions.push(assumption)
 }
 
 // Takes back the latest assumption, and returns it.
 pub fn Branch.retract(edit self) -> Assumption? {
   assumption = try @assumptions.pop()
-  if assumption.fact is :breaks(id) {
-    if assumption.holds { @best.set_broken(id, false) } else { @worst.set_broken(id, true) }
-  }
-
+  :breaks(id) = assumption.fact
+  if assumption.holds { @best.set_broken(id, false) } else { @worst.set_broken(id, true) }
   assumption
 }
 

@@ -1,10 +1,12 @@
 // Carries out the requests. Each function returns its reply, or fails with a Refusal.
 import cores
+import shared_state
 import ./catalog
 import ./model { Model, PieceId }
 import ./model_text
 import ./outage { Outage }
-import ./protocol { Refusal, Target }
+import ./protocol { Refusal, SearchLimits, Target }
+import ./session { Session }
 
 pub fn upload(name: Str, source: Str) -> Text {
   if not model_text.is_name(name) { fail Refusal.bad_model(model_text.name_rule) }
@@ -38,6 +40,14 @@ fn describe_outage(model: Frozen<Model>, service_name: Str, broken: [Text]) -> T
   var outage = Outage.of(model, broken.map(name => find_component(model, name)))
   repairs = outage.single_repairs(service) else return "up\n"
   "down{model.names(repairs).map(name => " {name}").join("")}\n"
+}
+
+// The search keeps the model as it is now, even if that's later replaced or deleted.
+pub fn search(target: Target, limits: SearchLimits) -> Text {
+  model = load(target.model)
+  service = find_piece(model, target.service)
+  id = shared_state.change(Session, (state, tx) => state.start(edit tx, model, service, limits))
+  "started {id}\n"
 }
 
 fn load(name: Str) -> Frozen<Model> {

@@ -159,3 +159,33 @@ test "a check refuses a name that it can't use, and doesn't answer without it" {
     expect send("ann", "check shop") == "error usage check MODEL SERVICE [COMPONENT...]"
   })
 }
+
+// ## Searches
+
+test "a search streams each size in turn, and shows which copies share a rack" {
+  with_server(() => {
+    expect upload("ann", "shop", shop) == "saved 9"
+    lines = send("ann", "search shop writes").lines()
+    expect lines[..3] == ["started 1", "found 1 rack-1", "finished 1 1"]
+    expect lines[3..9].sorted() == [
+      "found 1 db-1 db-2",
+      "found 1 db-1 db-3",
+      "found 1 db-1 rack-2",
+      "found 1 db-2 db-3",
+      "found 1 db-2 rack-2",
+      "found 1 feed-a feed-b",
+    ]
+    expect lines[9..].filter(line => not line.starts_with("finished")) == ["ended 1 complete"]
+  })
+}
+
+test "a search stops at the size that was asked for" {
+  with_server(() => {
+    expect upload("ann", "shop", shop) == "saved 9"
+    expect send("ann", "search shop writes size 1")
+      == "started 1\nfound 1 rack-1\nfinished 1 1\nended 1 size_limit finished 1"
+    expect send("ann", "search shop reads size 1")
+      == "started 2\nfinished 2 1\nended 2 size_limit finished 1"
+    expect send("ann", "search shop deletes") == "error no_such_piece deletes"
+  })
+}

@@ -1,7 +1,11 @@
-// The requests that a client can send, and the ways that they're refused.
+// The requests that a client can send, the ways that they're refused, and the lines of a search.
+
+pub type SearchId = Int
 
 // The piece that a question is about.
 pub data Target { model: Text, service: Text }
+
+pub data SearchLimits { max_size: Size? = none }
 
 pub type Request =
   | upload(model: Text)
@@ -9,6 +13,7 @@ pub type Request =
   | show(model: Text)
   | delete(model: Text)
   | check(target: Target, broken: List<Text>)
+  | search(target: Target, limits: SearchLimits)
 
 // A line that doesn't begin with a command.
 pub data UnknownCommand {}
@@ -20,6 +25,7 @@ pub type Refusal =
   | no_such_piece(Text)
   | not_a_component(Text)
   | too_many_models
+  | too_many_searches
   | interrupted
   | not_saved
   | maybe_saved
@@ -32,6 +38,7 @@ pub fn Refusal.reply(self) -> Text {
     :no_such_piece(name) => "error no_such_piece {name}\n"
     :not_a_component(name) => "error not_a_component {name}\n"
     :too_many_models => "error too_many_models\n"
+    :too_many_searches => "error too_many_searches\n"
     :interrupted => "error interrupted\n"
     :not_saved => "error not_saved\n"
     :maybe_saved => "error maybe_saved\n"
@@ -52,12 +59,44 @@ pub fn parse(line: Str) -> Request {
     ["check", model, service, ..] =>
       :check(Target { model, service }, words[3..].map(word => copy word))
     ["check", ..] => fail Refusal.usage("check MODEL SERVICE [COMPONENT...]")
+    ["search", model, service, ..] if parse_limits(words[3..]) is some(limits) =>
+      :search(Target { model, service }, limits)
+    ["search", ..] => fail Refusal.usage("search MODEL SERVICE [size N]")
     else => fail UnknownCommand {}
   }
 }
 
+fn parse_limits(words: [Str]) -> SearchLimits? {
+  var limits = SearchLimits {}
+  for pair in words.chunks(2) {
+    number = try Size.of(try (try pair.get(1)).to_int())
+    match pair[0] {
+      "size" if number >= 1 => limits.max_size = number
+      else => return none
+    }
+  }
+
+  limits
+}
+
 // A reply of several lines begins with their number. Each of `lines` ends with a newline.
 pub fn listing(lines: Str) -> Text { "ok {lines.count("\n")}\n{lines}" }
+
+pub type Ending = complete | size_limit
+
+pub fn found_line(id: SearchId, members: [Text]) -> Text { "found {id} {members.join(" ")}\n" }
+
+pub fn finished_line(id: SearchId, size: Size) -> Text { "finished {id} {size}\n" }
+
+pub fn ended_line(id: SearchId, ending: Ending, finished_size: Size) -> Text {
+  if ending is :complete { return "ended {id} complete\n" }
+  "ended {id} {ending.name} finished {finished_size}\n"
+}
+
+test "a search's limits have to be known ones, with numbers in range" {
+  limits = each("size", "size 0", "size -1", "size two", "size 99999999999999999999", "depth 2")
+  expect parse("search shop db {limits}") fails Refusal.usage(_)
+}
 
 expect parse(" show\tshop ") == :show("shop")
 expect parse("show") fails Refusal.usage("show MODEL")

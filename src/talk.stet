@@ -1,8 +1,13 @@
-// Handles one connection: it reads each request and sends the reply.
+// Handles one connection. Only this task writes to it, so replies come in the order of their
+// requests, with the lines of searches between them.
 import net
+import shared_state
+import tasks
 import server/listener
 import ./commands
 import ./protocol { Refusal }
+import ./session { Session }
+import ./worker
 
 const max_request_size = 1 << 20
 
@@ -13,8 +18,13 @@ pub const options: listener.Options = listener.Options {
 }
 
 pub fn handle_connection(edit connection: listener.Connection) {
+  with Session = session.new() {
+    tasks.cancel_when(() => serve_requests(edit connection), worker.run_searches)
+  }
+}
+
+fn serve_requests(edit connection: listener.Connection) {
   loop {
-    connection.mark_idle()  // A shutdown doesn't wait for a connection that is between requests.
     line = read_line(edit connection)
     if line.is_blank() { continue }
 
@@ -22,12 +32,12 @@ pub fn handle_connection(edit connection: listener.Connection) {
       match e {
         Refusal(refusal) => refusal.reply()
         // The client may be speaking another protocol, so its later lines mustn't run as commands.
-        protocol.UnknownCommand(_) => return connection.send("bye unknown_command\n")
+        protocol.UnknownCommand(_) => return send(edit connection, "bye unknown_command\n")
         listener.EndReason(reason) => fail reason
       }
     }
 
-    connection.send(reply)
+    send(edit connection, reply)
   }
 }
 
@@ -38,6 +48,7 @@ fn respond(edit connection: listener.Connection, request: protocol.Request) -> T
     :show(model) => commands.show(model)
     :delete(model) => commands.delete(model)
     :check(target, broken) => commands.check(target, broken)
+    :search(target, limits) => commands.search(target, limits)
   }
 }
 
@@ -52,8 +63,28 @@ fn read_source(edit connection: listener.Connection) -> Text {
   }
 }
 
+// Waits for the client's next line, and meanwhile sends it what its searches find.
 fn read_line(edit connection: listener.Connection) -> Text {
-  connection.read_line(max_request_size).utf8_lossy()
+  loop {
+    send_search_lines(edit connection)
+    line = connection.read_line_or(
+      max_request_size,
+      session.changed(),
+      () => shared_state.read(Session, state => state.has_output()),
+    ) else continue
+    return line.utf8_lossy()
+  }
+}
+
+fn send_search_lines(edit connection: listener.Connection) {
+  lines = shared_state.change(Session, (state, tx) => state.take_output(edit tx))
+  if not lines.is_empty() { send(edit connection, lines) }
+  connection.mark_idle()  // All that was sent is whole, so a shutdown needn't wait.
+}
+
+// A client may write a whole upload before it reads again, so this reads while it waits to write.
+fn send(edit connection: listener.Connection, text: Str) {
+  connection.send_while_reading(text, 2 * max_request_size)
 }
 
 pub fn send_goodbye(socket: net.Conn, reason: listener.EndReason) {

@@ -1,0 +1,84 @@
+// The searches of one connection, and the lines of theirs that haven't been sent yet. A search's
+// lines and the size that it has finished only change together, so wherever it's ended, its last
+// line claims just what the lines before it delivered.
+import shared_state { SharedState, Tx }
+import tasks
+import ./model { Model, PieceId }
+import ./protocol { Ending, Refusal, SearchId, SearchLimits }
+
+pub const max_searches = 8
+
+// Searches pause while this much is unsent, so a slow client loses nothing and costs no more
+// memory.
+const max_backlog = 64 << 10
+
+pub data Job { id: SearchId, model: Frozen<Model>, service: PieceId, limits: SearchLimits }
+
+// What a stretch of a search has to tell the client, and how far the search had got by its end.
+pub data Progress { lines: Text, finished_size: Size }
+
+data Running { job: Job, has_worker: Bool = false, finished_size: Size = 0 }
+
+pub type State {
+  changed: tasks.Notify,
+  running: Map<SearchId, Running> = Map(),
+  last_id: SearchId = 0,
+  outbox: Text = "",
+}
+
+pub shared port Session = SharedState<State>
+
+pub fn new() -> SharedState<State> { shared_state.new(State { changed: tasks.Notify.new() }) }
+
+// The key that's woken whenever the session changes.
+pub fn changed() -> tasks.Notify { shared_state.read(Session, state => state.changed) }
+
+pub fn State.is_running(self, id: SearchId) -> Bool { @running.has(id) }
+
+pub fn State.has_output(self) -> Bool { not @outbox.is_empty() }
+
+pub fn State.has_room(self) -> Bool { @outbox.size < max_backlog }
+
+pub fn State.start(
+  edit self,
+  edit tx: Tx,
+  model: Frozen<Model>,
+  service: PieceId,
+  limits: SearchLimits,
+) -> SearchId {
+  if @running.size >= max_searches { fail Refusal.too_many_searches }
+  @last_id += 1
+  @running[@last_id] = Running { job: Job { id: @last_id, model, service, limits } }
+  tx.wake_all(@changed)
+  @last_id
+}
+
+// Gives a worker a search that has none yet.
+pub fn State.assign_job(edit self) -> Job? {
+  for _, edit search in @running {
+    if not replace(edit search.has_worker, true) { return search.job }
+  }
+
+  none
+}
+
+// Progress that comes after its search has ended is dropped.
+pub fn State.record(edit self, edit tx: Tx, id: SearchId, progress: Progress) {
+  edit search = @running.get(id) else return
+  search.finished_size = progress.finished_size
+  @outbox.add(progress.lines)
+  tx.wake_all(@changed)
+}
+
+// Returns false if the search had ended already.
+pub fn State.end(edit self, edit tx: Tx, id: SearchId, ending: Ending) -> ignorable Bool {
+  search = @running.swap_remove(id) else return false
+  @outbox.add(protocol.ended_line(id, ending, search.finished_size))
+  tx.wake_all(@changed)
+  true
+}
+
+pub fn State.take_output(edit self, edit tx: Tx) -> Text {
+  if not @has_room() { tx.wake_all(@changed) }
+  replace(edit @outbox, "")
+}
