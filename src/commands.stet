@@ -5,7 +5,7 @@ import ./catalog
 import ./model { Model, PieceId }
 import ./model_text
 import ./outage { Outage }
-import ./protocol { Refusal, SearchLimits, Target }
+import ./protocol { Refusal, SearchId, SearchLimits, Target }
 import ./session { Session }
 
 pub fn upload(name: Str, source: Str) -> Text {
@@ -48,6 +48,12 @@ pub fn search(target: Target, limits: SearchLimits) -> Text {
   service = find_piece(model, target.service)
   id = shared_state.change(Session, (state, tx) => state.start(edit tx, model, service, limits))
   "started {id}\n"
+}
+
+pub fn cancel(id: SearchId) -> Text {
+  was_running = shared_state.change(Session, (state, tx) => state.end(edit tx, id, :canceled))
+  if not was_running { fail Refusal.no_such_search }
+  "canceling {id}\n"
 }
 
 fn load(name: Str) -> Frozen<Model> {

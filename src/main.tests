@@ -1,7 +1,7 @@
 // These tests run the real main on a simulated network, disk and clock.
 import tasks
 import server/scenarios {
-  checkpoint, close, power_loss, send_sigterm, set_disk_fault, start, write_bytes,
+  checkpoint, close, power_loss, send_sigterm, set_disk_fault, start, wait, write_bytes,
 }
 
 with scenarios
@@ -187,5 +187,132 @@ test "a search stops at the size that was asked for" {
     expect send("ann", "search shop reads size 1")
       == "started 2\nfinished 2 1\nended 2 size_limit finished 1"
     expect send("ann", "search shop deletes") == "error no_such_piece deletes"
+  })
+}
+
+// ## Interrupted searches
+
+const layer_count = 6
+
+// Layer n needs any of n copies, each of which needs all of its own three parts. The service needs
+// every layer, so it has 3^n combinations of size n. Work takes no time in these tests, so the
+// parts have long names, to make a search wait for a client that isn't reading.
+fn layers() -> Text {
+  var source =
+    "service s needs all of {List.filled_by(layer_count, i => "layer-{i + 1}").join(" ")}"
+  for layer in 1..=layer_count {
+    copies = List.filled_by(layer, i => "copy-{layer}-{i}")
+    source.add("\nservice layer-{layer} needs any of {copies.join(" ")}")
+    for name in copies {
+      parts = List.filled_by(3, i => "{name}-part-{i}".pad_end(64, '_'))
+      source.add("\nservice {name} needs all of {parts.join(" ")}")
+      for part in parts { source.add("\ncomponent {part}") }
+    }
+  }
+
+  source
+}
+
+// Starts a search, and leaves it waiting for the client partway through the last size.
+fn start_stalled_search(connection: Str, limits: Str = "") {
+  expect upload(connection, "layers", layers()) == "saved 91"
+  expect write_bytes(connection, "search layers s size {layer_count} {limits}\n", 0s)
+    .bytes()
+    .is_empty()
+  wait(1s)
+}
+
+// Checks that the client got every combination of the layers up to a size, each just once.
+fn expect_layers_up_to(finished_size: Size, stream: Str) {
+  found = stream.lines().filter_map(line => line.strip_prefix("found 1 "))
+  expect Set.of(found).size == found.size
+  for size in 1..=finished_size {
+    expect found.count(members => members.words().count() == size) == 3.pow(size)
+  }
+}
+
+test "a search waits for a slow client, which loses nothing" {
+  with_server(() => {
+    start_stalled_search("ann")
+    wait(30s)
+    stream = receive("ann")
+    expect stream.ends_with("\nended 1 size_limit finished 6")
+    expect_layers_up_to(layer_count, stream)
+  })
+}
+
+test "a search that runs out of time says which sizes it finished" {
+  with_server(() => {
+    start_stalled_search("ann", "seconds 5")
+    wait(5s)
+    stream = receive("ann")
+    expect stream.ends_with("\nended 1 timed_out finished 5")
+    expect_layers_up_to(5, stream)
+  })
+}
+
+test "a canceled search says which sizes it finished, and only its own client can cancel it" {
+  with_server(() => {
+    start_stalled_search("ann")
+    expect send("bo", "cancel 1") == "error no_such_search"
+
+    stream = send("ann", "cancel 1")
+    expect stream.contains("\ncanceling 1\n")
+    expect stream.ends_with("\nended 1 canceled finished 5")
+    expect_layers_up_to(5, stream)
+    expect send("ann", "cancel 1") == "error no_such_search"
+  })
+}
+
+test "a search says which sizes it finished before a shutdown closes its connection" {
+  with_server(() => {
+    start_stalled_search("ann")
+    (_, stream) = tasks.all(send_sigterm, () => {
+      wait(100ms)
+      receive("ann")
+    })
+
+    expect stream.ends_with("\nended 1 closing finished 5\nbye shutdown")
+    expect_layers_up_to(5, stream)
+  })
+}
+
+test "a search says which sizes it finished before a bad line closes its connection" {
+  with_server(() => {
+    start_stalled_search("ann")
+    expect send("ann", "quit").ends_with("\nended 1 closing finished 5\nbye unknown_command")
+  })
+}
+
+test "questions are answered during a search, which keeps its model though that's replaced" {
+  with_server(() => {
+    start_stalled_search("ann")
+    expect send("bo", "check layers s") == "up"
+    expect upload("bo", "layers", "component s") == "saved 1"
+
+    stream = send("ann", "check layers s s")
+    expect stream.contains("\ndown s\nfound 1 ")
+    expect stream.ends_with("\nended 1 size_limit finished 6")
+    expect_layers_up_to(layer_count, stream)
+  })
+}
+
+test "however searches and cancels race, each search ends once and claims only what it sent" {
+  with_server(() => {
+    expect upload("ann", "shop", shop) == "saved 9"
+    requests = "search shop writes\nsearch shop writes\ncheck shop writes\ncancel 1"
+    streams = simulate(only: [], () => tasks.map(["ann", "bo"], name => send(name, requests)))
+    for stream in streams {
+      expect stream.lines().has("up") and stream.lines().has("ended 2 complete")
+      for id in ["1", "2"] {
+        lines = stream.lines().filter(line => line.words().get(1) == id)
+        expect lines[0] == "started {id}"
+        expect lines.count(line => line.starts_with("ended")) == 1
+
+        found_count = lines.count(line => line.starts_with("found"))
+        was_cut = lines.last() == "ended {id} canceled finished 0" and found_count == 0
+        expect was_cut or (lines.last() == "ended {id} complete" and found_count == 7)
+      }
+    }
   })
 }

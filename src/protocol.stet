@@ -1,11 +1,13 @@
 // The requests that a client can send, the ways that they're refused, and the lines of a search.
 
+pub const max_search_time = 1h
+
 pub type SearchId = Int
 
 // The piece that a question is about.
 pub data Target { model: Text, service: Text }
 
-pub data SearchLimits { max_size: Size? = none }
+pub data SearchLimits { time: Duration = 1m, max_size: Size? = none }
 
 pub type Request =
   | upload(model: Text)
@@ -14,6 +16,7 @@ pub type Request =
   | delete(model: Text)
   | check(target: Target, broken: List<Text>)
   | search(target: Target, limits: SearchLimits)
+  | cancel(SearchId)
 
 // A line that doesn't begin with a command.
 pub data UnknownCommand {}
@@ -22,6 +25,7 @@ pub type Refusal =
   | usage(Text)
   | bad_model(reason: Text)
   | no_such_model
+  | no_such_search
   | no_such_piece(Text)
   | not_a_component(Text)
   | too_many_models
@@ -35,6 +39,7 @@ pub fn Refusal.reply(self) -> Text {
     :usage(form) => "error usage {form}\n"
     :bad_model(reason) => "error bad_model {reason}\n"
     :no_such_model => "error no_such_model\n"
+    :no_such_search => "error no_such_search\n"
     :no_such_piece(name) => "error no_such_piece {name}\n"
     :not_a_component(name) => "error not_a_component {name}\n"
     :too_many_models => "error too_many_models\n"
@@ -61,7 +66,9 @@ pub fn parse(line: Str) -> Request {
     ["check", ..] => fail Refusal.usage("check MODEL SERVICE [COMPONENT...]")
     ["search", model, service, ..] if parse_limits(words[3..]) is some(limits) =>
       :search(Target { model, service }, limits)
-    ["search", ..] => fail Refusal.usage("search MODEL SERVICE [size N]")
+    ["search", ..] => fail Refusal.usage("search MODEL SERVICE [seconds N] [size N]")
+    ["cancel", word] if word.to_int() is some(id) => :cancel(id)
+    ["cancel", ..] => fail Refusal.usage("cancel SEARCH")
     else => fail UnknownCommand {}
   }
 }
@@ -71,6 +78,8 @@ fn parse_limits(words: [Str]) -> SearchLimits? {
   for pair in words.chunks(2) {
     number = try Size.of(try (try pair.get(1)).to_int())
     match pair[0] {
+      "seconds" if 1 <= number <= max_search_time.seconds() =>
+        limits.time = Duration.from_seconds(number)
       "size" if number >= 1 => limits.max_size = number
       else => return none
     }
@@ -82,7 +91,7 @@ fn parse_limits(words: [Str]) -> SearchLimits? {
 // A reply of several lines begins with their number. Each of `lines` ends with a newline.
 pub fn listing(lines: Str) -> Text { "ok {lines.count("\n")}\n{lines}" }
 
-pub type Ending = complete | size_limit
+pub type Ending = complete | size_limit | timed_out | canceled | closing
 
 pub fn found_line(id: SearchId, members: [Text]) -> Text { "found {id} {members.join(" ")}\n" }
 
@@ -94,7 +103,16 @@ pub fn ended_line(id: SearchId, ending: Ending, finished_size: Size) -> Text {
 }
 
 test "a search's limits have to be known ones, with numbers in range" {
-  limits = each("size", "size 0", "size -1", "size two", "size 99999999999999999999", "depth 2")
+  limits = each(
+    "size",
+    "size 0",
+    "size -1",
+    "size two",
+    "size 99999999999999999999",
+    "seconds 0",
+    "seconds 3601",
+    "depth 2",
+  )
   expect parse("search shop db {limits}") fails Refusal.usage(_)
 }
 

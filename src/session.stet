@@ -78,6 +78,10 @@ pub fn State.end(edit self, edit tx: Tx, id: SearchId, ending: Ending) -> ignora
   true
 }
 
+pub fn State.end_all(edit self, edit tx: Tx) {
+  for id in @running.keys().sorted() { @end(edit tx, id, :closing) }
+}
+
 pub fn State.take_output(edit self, edit tx: Tx) -> Text {
   if not @has_room() { tx.wake_all(@changed) }
   replace(edit @outbox, "")

@@ -12,6 +12,7 @@ import ./worker
 const max_request_size = 1 << 20
 
 pub const options: listener.Options = listener.Options {
+  idle_timeout: protocol.max_search_time + 10m,  // A client may just listen for a whole search.
   request_read_timeout: 1m,
   shutdown_timeout: 4s,
   files_per_connection: 0,
@@ -19,10 +20,23 @@ pub const options: listener.Options = listener.Options {
 
 pub fn handle_connection(edit connection: listener.Connection) {
   with Session = session.new() {
-    tasks.cancel_when(() => serve_requests(edit connection), worker.run_searches)
+    tasks.cancel_when(() => serve_requests(edit connection), worker.run_searches) catch reason {
+      if reason is not :aborted { as_cleanup(() => end_searches(edit connection)) }
+      fail reason
+    }
+
+    end_searches(edit connection)
+    send(edit connection, "bye unknown_command\n")
   }
 }
 
+// Tells the client how far each search got, before its connection closes.
+fn end_searches(edit connection: listener.Connection) {
+  shared_state.change(Session, (state, tx) => state.end_all(edit tx))
+  send_search_lines(edit connection)
+}
+
+// Returns if the client sends a line that isn't a command.
 fn serve_requests(edit connection: listener.Connection) {
   loop {
     line = read_line(edit connection)
@@ -32,7 +46,7 @@ fn serve_requests(edit connection: listener.Connection) {
       match e {
         Refusal(refusal) => refusal.reply()
         // The client may be speaking another protocol, so its later lines mustn't run as commands.
-        protocol.UnknownCommand(_) => return send(edit connection, "bye unknown_command\n")
+        protocol.UnknownCommand(_) => return
         listener.EndReason(reason) => fail reason
       }
     }
@@ -49,6 +63,7 @@ fn respond(edit connection: listener.Connection, request: protocol.Request) -> T
     :delete(model) => commands.delete(model)
     :check(target, broken) => commands.check(target, broken)
     :search(target, limits) => commands.search(target, limits)
+    :cancel(id) => commands.cancel(id)
   }
 }
 
@@ -71,8 +86,12 @@ fn read_line(edit connection: listener.Connection) -> Text {
       max_request_size,
       session.changed(),
       () => shared_state.read(Session, state => state.has_output()),
-    ) else continue
-    return line.utf8_lossy()
+    )
+    if line is some(bytes) { return bytes.utf8_lossy() }
+
+    // That call doesn't read while there's output, so a busy search could keep a cancel unread.
+    // Nor would this one, with a timeout of zero.
+    _ = connection.wait_for_more_input_or(session.changed(), 1ms, () => false)
   }
 }
 

@@ -16,13 +16,26 @@ const output_per_turn = 16 << 10
 // Runs the searches that the client starts, until it's canceled.
 pub fn run_searches() {
   tasks.each_index(session.max_searches, _ => {
-    while next_job() is :ok(job) { stream(job) }
+    while next_job() is :ok(job) {
+      tasks.cancel_when(() => stream(job), () => wait_for_end(job))
+    }
   })
 }
 
 fn next_job() -> tasks.Next<Job> {
   session.changed()
     .wait_for_item(() => shared_state.change(Session, (state, _) => state.assign_job()))
+}
+
+// Returns when the search has ended, and ends it if its time runs out first.
+fn wait_for_end(job: Job) {
+  has_ended = session.changed().wait_until(
+    job.limits.time,
+    () => shared_state.read(Session, state => not state.is_running(job.id)),
+  )
+  if not has_ended and not tasks.is_canceled() {
+    _ = shared_state.change(Session, (state, tx) => state.end(edit tx, job.id, :timed_out))
+  }
 }
 
 // Returns when the search is over, or the task is canceled.
