@@ -2,10 +2,21 @@
 import ./model { Model, PieceId }
 import ./outage { Outage }
 
-// Something that's true or false of each combination: that a component is one of its members.
-pub type Fact = breaks(PieceId)
+// Something that's true or false of each combination: that a component is one of its members, or
+// that it takes a piece down.
+pub type Fact = breaks(PieceId) | stops(PieceId)
 
 pub data Assumption { fact: Fact, holds: Bool }
+
+fn Assumption.is_met_by(self, outage: Outage) -> Bool {
+  match @fact {
+    :breaks(id) => outage.broken[id] == @holds
+    :stops(id) => outage.down[id] == @holds
+  }
+}
+
+// What a branch knows about whether its combinations take a piece down.
+pub type Chance = impossible | possible | certain
 
 pub type Branch {
   pub readonly service: PieceId,
@@ -27,20 +38,56 @@ pub fn Branch.new(model: Frozen<Model>, service: PieceId) -> Branch {
 }
 
 pub fn Branch.assume(edit self, assumption: Assumption) {
-  :breaks(id) = assumption.fact
-  if assumption.holds { @best.set_broken(id, true) } else { @worst.set_broken(id, false) }
+  if assumption.fact is :breaks(id) {
+    if assumption.holds { @best.set_broken(id, true) } else { @worst.set_broken(id, false) }
+  }
+
   @assumptions.push(assumption)
 }
 
 // Takes back the latest assumption, and returns it.
 pub fn Branch.retract(edit self) -> Assumption? {
   assumption = try @assumptions.pop()
-  :breaks(id) = assumption.fact
-  if assumption.holds { @best.set_broken(id, false) } else { @worst.set_broken(id, true) }
+  if assumption.fact is :breaks(id) {
+    if assumption.holds { @best.set_broken(id, false) } else { @worst.set_broken(id, true) }
+  }
+
   assumption
 }
 
-// Returns whether the service is down in the best case, and any one repair would bring it back.
-pub fn Branch.is_best_minimal(edit self) -> Bool {
-  @best.single_repairs(@service) == some(@best.members())
+// Returns whether the best and worst cases show that an assumption can't be met.
+pub fn Branch.is_contradictory(self) -> Bool {
+  @assumptions.any(assumption => {
+    if assumption.holds {
+      not assumption.is_met_by(@worst)
+    } else {
+      not assumption.is_met_by(@best)
+    }
+  })
+}
+
+// Returns whether the best case is itself one of the branch's combinations.
+pub fn Branch.has_best(self) -> Bool { @assumptions.all(assumption => assumption.is_met_by(@best)) }
+
+// Returns whether each component that's assumed to break is needed to keep all of `pieces` down.
+pub fn Branch.needs_every_member(edit self, pieces: [PieceId]) -> Bool {
+  @best.single_repairs(pieces) == @best.members()
+}
+
+// Returns each piece's chance of being down.
+pub fn Branch.chances(self) -> List<Chance> {
+  var chances = List.filled_by(@best.down.size, id => chance(@best.down[id], @worst.down[id]))
+  for assumption in @assumptions {
+    if assumption.fact is :stops(id) {
+      chances[id] = if assumption.holds { :certain } else { :impossible }
+    }
+  }
+
+  chances
+}
+
+table chance(is_down_at_best: Bool, is_down_at_worst: Bool) -> Chance {
+  true  | _     => :certain
+  false | true  => :possible
+  false | false => :impossible
 }

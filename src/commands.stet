@@ -38,7 +38,9 @@ pub fn check(target: Target, broken: [Text]) -> Text {
 fn describe_outage(model: Frozen<Model>, service_name: Str, broken: [Text]) -> Text {
   service = find_piece(model, service_name)
   var outage = Outage.of(model, broken.map(name => find_component(model, name)))
-  repairs = outage.single_repairs(service) else return "up\n"
+  if not outage.down[service] { return "up\n" }
+
+  repairs = outage.single_repairs([service])
   "down{model.names(repairs).map(name => " {name}").join("")}\n"
 }
 

@@ -216,9 +216,7 @@ fn layers() -> Text {
 // Starts a search, and leaves it waiting for the client partway through the last size.
 fn start_stalled_search(connection: Str, limits: Str = "") {
   expect upload(connection, "layers", layers()) == "saved 91"
-  expect write_bytes(connection, "search layers s size {layer_count} {limits}\n", 0s)
-    .bytes()
-    .is_empty()
+  expect write_bytes(connection, "search layers s {limits}\n", 0s).bytes().is_empty()
   wait(1s)
 }
 
@@ -236,7 +234,7 @@ test "a search waits for a slow client, which loses nothing" {
     start_stalled_search("ann")
     wait(30s)
     stream = receive("ann")
-    expect stream.ends_with("\nended 1 size_limit finished 6")
+    expect stream.ends_with("\nended 1 complete")
     expect_layers_up_to(layer_count, stream)
   })
 }
@@ -292,7 +290,7 @@ test "questions are answered during a search, which keeps its model though that'
 
     stream = send("ann", "check layers s s")
     expect stream.contains("\ndown s\nfound 1 ")
-    expect stream.ends_with("\nended 1 size_limit finished 6")
+    expect stream.ends_with("\nended 1 complete")
     expect_layers_up_to(layer_count, stream)
   })
 }

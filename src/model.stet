@@ -7,6 +7,9 @@ pub type PieceId = Size
 // can be broken.
 pub data Piece { name: Text, is_component: Bool, needs: List<PieceId>, required: Size }
 
+// How many of its needs a piece can lose and still work.
+pub fn Piece.spares(self) -> Int { @needs.size - @required }
+
 // Each piece comes after the pieces that it needs, so there are no cycles.
 pub type Model {
   pub readonly pieces: List<Piece> = [],

@@ -17,7 +17,7 @@ pub fn Outage.new(model: Frozen<Model>) -> Outage {
     model,
     broken: List.filled(model.pieces.size, false),
     down: List.filled(model.pieces.size, false),
-    slack: model.pieces.map(piece => piece.needs.size - piece.required),
+    slack: model.pieces.map(piece => piece.spares()),
   }
 }
 
@@ -52,25 +52,14 @@ pub fn Outage.members(self) -> List<PieceId> {
   members
 }
 
-// Returns those of `pieces` that would work if just `member` were repaired. The outage ends up as
-// it was.
-pub fn Outage.try_repair(edit self, member: PieceId, pieces: [PieceId]) -> List<PieceId> {
-  require @broken[member]
-
-  @set_broken(member, false)
-  working = pieces.filter(id => not @down[id])
-  @set_broken(member, true)
-  working
-}
-
-// Returns the broken components whose repair would bring the service back by itself, or none if the
-// service isn't down.
-pub fn Outage.single_repairs(edit self, service: PieceId) -> List<PieceId>? {
-  if not @down[service] { return none }
-
+// Returns the broken components whose repair alone would bring back at least one of `pieces`, which
+// are all down. The outage ends up as it was.
+pub fn Outage.single_repairs(edit self, pieces: [PieceId]) -> List<PieceId> {
   var repairs = List<PieceId>()
   for member in @members() {
-    if not @try_repair(member, [service]).is_empty() { repairs.push(member) }
+    @set_broken(member, false)
+    if pieces.any(id => not @down[id]) { repairs.push(member) }
+    @set_broken(member, true)
   }
 
   repairs

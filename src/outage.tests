@@ -8,11 +8,10 @@ test "every outage of a small model has the effect that the plain account gives 
   for broken in plain.outages() {
     components = sketch.names(broken).map(name => model.find(name) else panic("{name} is missing"))
     var outage = Outage.of(model, components)
-    if outage.single_repairs(service) is some(repairs) {
-      expect plain.is_stopped_by(broken)
+    expect outage.down[service] == plain.is_stopped_by(broken)
+    if outage.down[service] {
+      repairs = outage.single_repairs([service])
       expect model.names(repairs) == sketch.names(plain.single_repairs(broken))
-    } else {
-      expect not plain.is_stopped_by(broken)
     }
   }
 }

@@ -5,6 +5,7 @@
 // nothing has to be remembered about those that were found, and a search's memory doesn't grow.
 import ./branch { Assumption, Branch, Fact }
 import ./model { Model, PieceId }
+import ./survey { Survey }
 
 pub type Search {
   branch: Branch,
@@ -56,29 +57,35 @@ fn Search.leave_branch(edit self) {
 }
 
 fn examine(edit branch: Branch, size: Size) -> Verdict {
-  if not branch.worst.down[branch.service] { return :nothing_new }
+  if branch.is_contradictory() or not branch.worst.down[branch.service] { return :nothing_new }
+
+  // A member that makes no difference now won't make one when more are added.
+  survey = Survey(branch)
+  if not branch.needs_every_member(survey.frontier) { return :nothing_new }
 
   members = branch.best.members()
   if branch.best.down[branch.service] {
-    return if members.size == size and branch.is_best_minimal() {
-      :found(members)
-    } else {
-      :nothing_new
-    }
+    return if members.size == size and branch.has_best() { :found(members) } else { :nothing_new }
   }
 
   if members.size >= size { return :put_off(members.size + 1) }
-  :split(:breaks(undecided_component(branch)))
+  :split(open_fact(branch, survey) else return :nothing_new)
 }
 
-// Walks down from the service, through pieces that could go either way.
-fn undecided_component(branch: Branch) -> PieceId {
+// Settles which needs take a piece down before it looks inside any of them. That keeps unrelated
+// ways to fail in separate branches, even if they share components. Returns none if a piece that
+// has to go down can't.
+fn open_fact(branch: Branch, survey: Survey) -> Fact? {
+  chances = branch.chances()
   var id = branch.service
   while not branch.worst.broken[id] {
-    needs = branch.best.model.pieces[id].needs
-    id = needs.first_where(need => branch.worst.down[need] and not branch.best.down[need])
-      else panic("a piece that can't break is only in doubt if a need of it is")
+    causes = survey.causes[id]
+    if causes.first_where(cause => chances[cause] is :possible) is some(cause) {
+      return :stops(cause)
+    }
+
+    id = causes.first_where(cause => not branch.best.down[cause]) else return none
   }
 
-  id
+  :breaks(id)
 }

@@ -59,3 +59,32 @@ fn expect_plain_answers(plain: Sketch) {
 test "a search finds just what trying every outage finds, smallest first" (seed: u64) {
   for offset in 0..20 { expect_plain_answers(Sketch(seed *% 20 +% u64(offset))) }
 }
+
+// ## Effort
+
+// Returns the number of combinations of each size that stop "s", for as many sizes as the search
+// finishes in some steps, and whether it's complete.
+fn counts_after(max_steps: Size, source: Str) -> (Map<Int, Int>, Bool) {
+  var search = start(source, "s"), counts = Map<Int, Int>()
+  for _ in 0..max_steps {
+    if search.step() is some(members) { counts.increment(members.size) }
+    if search.is_complete { return (counts, true) }
+  }
+
+  counts.retain((size, _) => size <= search.finished_size)
+  (counts, false)
+}
+
+fn numbered(prefix: Str, count: Size) -> Text {
+  List.filled_by(count, i => "{prefix}{i}").join(" ")
+}
+
+test "services that share hosts are searched one at a time" {
+  var source = "service s needs all of {numbered("app", 40)}\n"
+  for i in 0..40 {
+    source.add("component host{i}\n")
+    source.add("service app{i} needs any of host{i} host{(i + 1) % 40} host{(i + 7) % 40}\n")
+  }
+
+  expect counts_after(3_000, source) == (Map.of_pairs([(3, 40)]), true)
+}

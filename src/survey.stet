@@ -1,0 +1,46 @@
+// A survey finds the part of the model that still matters in a branch.
+import ./branch { Branch, Chance }
+import ./model { Piece, PieceId }
+
+pub type Survey {
+  // For each piece that matters and isn't down yet, the needs that could help to take it down.
+  pub readonly causes: List<List<PieceId>>,
+
+  // For each piece, how many others have it as a cause. The service counts as having one such user,
+  // and a piece matters if it has any.
+  pub readonly users: List<Size>,
+
+  // The pieces that matter and are down already. The broken components affect the service only
+  // through these.
+  pub readonly frontier: List<PieceId>,
+}
+
+pub fn Survey.new(branch: Branch) -> Survey {
+  pieces = branch.best.model.pieces
+  chances = branch.chances()
+  var causes = List.filled(pieces.size, List<PieceId>())
+  var users = List<Size>.filled(pieces.size, 0)
+  var frontier = List<PieceId>()
+
+  users[branch.service] = 1
+  for id in reverse 0..pieces.size {
+    if users[id] == 0 { continue }
+    if branch.best.down[id] {
+      frontier.push(id)
+    } else {
+      causes[id] = causes_of(pieces[id], chances)
+      for cause in causes[id] { users[cause] += 1 }
+    }
+  }
+
+  Survey { causes, users, frontier }
+}
+
+// If enough needs are certain to go down, the others don't matter. If too few can, none of them do.
+fn causes_of(piece: Piece, chances: [Chance]) -> List<PieceId> {
+  certain = piece.needs.filter(need => chances[need] is :certain)
+  if certain.size > piece.spares() { return certain }
+
+  possible = piece.needs.filter(need => chances[need] is not :impossible)
+  if possible.size > piece.spares() { possible } else { [] }
+}
