@@ -4,6 +4,8 @@
 // on a fact: first it's assumed to hold, and then not to. The two halves share no combination, so
 // nothing has to be remembered about those that were found, and a search's memory doesn't grow.
 import ./branch { Assumption, Branch, Fact }
+import ./choice
+import ./estimate { Estimate }
 import ./model { Model, PieceId }
 import ./survey { Survey }
 
@@ -68,24 +70,12 @@ fn examine(edit branch: Branch, size: Size) -> Verdict {
     return if members.size == size and branch.has_best() { :found(members) } else { :nothing_new }
   }
 
-  if members.size >= size { return :put_off(members.size + 1) }
-  :split(open_fact(branch, survey) else return :nothing_new)
-}
-
-// Settles which needs take a piece down before it looks inside any of them. That keeps unrelated
-// ways to fail in separate branches, even if they share components. Returns none if a piece that
-// has to go down can't.
-fn open_fact(branch: Branch, survey: Survey) -> Fact? {
-  chances = branch.chances()
-  var id = branch.service
-  while not branch.worst.broken[id] {
-    causes = survey.causes[id]
-    if causes.first_where(cause => chances[cause] is :possible) is some(cause) {
-      return :stops(cause)
-    }
-
-    id = causes.first_where(cause => not branch.best.down[cause]) else return none
+  estimate = Estimate(branch, survey)
+  more = estimate.components_to_stop(branch.service) else return :nothing_new
+  least_size = members.size + max(more, 1)
+  if least_size > size {
+    :put_off(least_size)
+  } else {
+    :split(choice.open_fact(branch, survey, estimate))
   }
-
-  :breaks(id)
 }

@@ -62,17 +62,15 @@ test "a search finds just what trying every outage finds, smallest first" (seed:
 
 // ## Effort
 
-// Returns the number of combinations of each size that stop "s", for as many sizes as the search
-// finishes in some steps, and whether it's complete.
-fn counts_after(max_steps: Size, source: Str) -> (Map<Int, Int>, Bool) {
+// Returns the number of combinations of each size that stop "s", or none if that takes too long.
+fn counts_within(max_steps: Size, source: Str) -> Map<Int, Int>? {
   var search = start(source, "s"), counts = Map<Int, Int>()
   for _ in 0..max_steps {
     if search.step() is some(members) { counts.increment(members.size) }
-    if search.is_complete { return (counts, true) }
+    if search.is_complete { return counts }
   }
 
-  counts.retain((size, _) => size <= search.finished_size)
-  (counts, false)
+  none
 }
 
 fn numbered(prefix: Str, count: Size) -> Text {
@@ -86,5 +84,24 @@ test "services that share hosts are searched one at a time" {
     source.add("service app{i} needs any of host{i} host{(i + 1) % 40} host{(i + 7) % 40}\n")
   }
 
-  expect counts_after(3_000, source) == (Map.of_pairs([(3, 40)]), true)
+  expect counts_within(3_000, source) == Map.of_pairs([(3, 40)])
+}
+
+test "the sizes that a large pool can survive are finished without trying their combinations" {
+  var source = "service s needs 50 of {numbered("host", 100)}\ncomponent feed-a\ncomponent feed-b\n"
+  for i in 0..100 { source.add("component host{i} needs any of feed-a feed-b\n") }
+
+  var search = start(source, "s"), found = List<List<Text>>()
+  for _ in 0..20 {
+    if search.step() is some(members) { found.push(search.names(members)) }
+  }
+
+  expect found == [["feed-a", "feed-b"]]
+  expect search.finished_size == 50
+}
+
+test "a single very large combination takes steps in proportion to its size" {
+  var source = "service s needs any of {numbered("copy", 100)}\n"
+  for i in 0..100 { source.add("component copy{i}\n") }
+  expect counts_within(300, source) == Map.of_pairs([(100, 1)])
 }

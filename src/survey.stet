@@ -3,6 +3,8 @@ import ./branch { Branch, Chance }
 import ./model { Piece, PieceId }
 
 pub type Survey {
+  pub readonly chances: List<Chance>,
+
   // For each piece that matters and isn't down yet, the needs that could help to take it down.
   pub readonly causes: List<List<PieceId>>,
 
@@ -33,7 +35,7 @@ pub fn Survey.new(branch: Branch) -> Survey {
     }
   }
 
-  Survey { causes, users, frontier }
+  Survey { chances, causes, users, frontier }
 }
 
 // If enough needs are certain to go down, the others don't matter. If too few can, none of them do.

@@ -1,0 +1,63 @@
+// Chooses the fact that a branch is split on. Any open fact gives the same combinations, so this
+// only decides how long a search takes.
+import ./branch { Branch, Fact }
+import ./estimate { Estimate }
+import ./model { PieceId }
+import ./survey { Survey }
+
+// Settles which needs take a piece down before it looks inside any of them. That keeps unrelated
+// ways to fail in separate branches, even if they share components.
+pub fn open_fact(branch: Branch, survey: Survey, estimate: Estimate) -> Fact {
+  var id = branch.service
+  while not branch.worst.broken[id] {
+    causes = open_causes(branch, survey, estimate, id)
+    undecided = causes.filter(cause => survey.chances[cause] is :possible)
+    if cheapest(estimate, undecided) is some(cause) {
+      // Where several needs have to go down together, what they share is settled first, because
+      // the estimate is only close once they share nothing.
+      if branch.best.slack[id] > 0 {
+        component = cheapest_component(branch, survey, estimate, cause)
+        if is_shared(survey, component, causes) { return :breaks(component) }
+      }
+
+      return if survey.causes[cause].is_empty() { :breaks(cause) } else { :stops(cause) }
+    }
+
+    id = causes.first() else panic("a piece that can't break has a cost only if its causes do")
+  }
+
+  :breaks(id)
+}
+
+// Returns the causes of a piece that aren't down yet, but could be.
+fn open_causes(branch: Branch, survey: Survey, estimate: Estimate, id: PieceId) -> List<PieceId> {
+  survey.causes[id].filter(
+    cause => not branch.best.down[cause] and estimate.shares[cause] is not none
+  )
+}
+
+fn cheapest(estimate: Estimate, causes: [PieceId]) -> PieceId? {
+  causes.min_by(cause => estimate.shares[cause] else panic("an open cause has a cost"))
+}
+
+// Follows the cheapest causes down from a piece, as far as they go.
+fn cheapest_component(
+  branch: Branch,
+  survey: Survey,
+  estimate: Estimate,
+  from: PieceId,
+) -> PieceId {
+  var id = from
+  while cheapest(estimate, open_causes(branch, survey, estimate, id)) is some(cause) { id = cause }
+  id
+}
+
+// Returns whether a component could help to take down more than one of some pieces.
+fn is_shared(survey: Survey, component: PieceId, pieces: [PieceId]) -> Bool {
+  var is_affected = List.filled(survey.causes.size, false)
+  for id in component..survey.causes.size {
+    is_affected[id] = id == component or survey.causes[id].any(cause => is_affected[cause])
+  }
+
+  pieces.count(id => is_affected[id]) > 1
+}
