@@ -1,4 +1,5 @@
 // A model says what each piece of a system needs in order to work.
+part proofs/model
 
 // A piece's position in its model.
 pub type PieceId = Size
@@ -16,6 +17,16 @@ pub type Model {
   pub readonly dependents: List<List<PieceId>> = [],  // for each piece, the pieces that need it
   ids: Map<Text, PieceId> = Map(),
 }
+  claim @dependents.size == @pieces.size
+  claim every id, piece in @pieces {
+    piece.required <= piece.needs.size and every need in piece.needs { need < id }
+  }
+  claim every dependents in @dependents {
+    every id in dependents { id < @pieces.size }
+  }
+  claim every need, dependents in @dependents {
+    every id, piece in @pieces { dependents.count_of(id) == piece.needs.count_of(need) }
+  }
 
 pub fn Model.new() -> Model { Model {} }
 
@@ -31,8 +42,71 @@ pub fn Model.add(edit self, take piece: Piece) {
   require every at in 1..piece.needs.size { piece.needs[at - 1] < piece.needs[at] }
 
   id = @pieces.size
-  for need in piece.needs { @dependents[need].push(id) }
+  for at, need in piece.needs {
+    invariant @dependents.size == id
+    invariant every each, dependents in @dependents {
+      dependents.count_of(id) == piece.needs[..at].count_of(each) and every other in 0..id {
+        dependents.count_of(other) == @pieces[other].needs.count_of(each)
+      }
+    }
+
+    @dependents[need].push(id)
+  }
+
   @dependents.push([])
   @ids[piece.name] = id
   @pieces.push(piece)
+}
+
+// ## What a model means
+// In claims, a combination is a flag for each piece, which is set if that piece is broken. So a
+// component is one member, however many pieces need it.
+
+pub spec fn size_of(combination: [Bool]) -> Int { combination.count(is_broken => is_broken) }
+
+// Whether a list names just the members of a combination, and each of them once.
+pub spec fn lists_members(members: [PieceId], combination: [Bool]) -> Bool {
+  members.size == size_of(combination)
+    and (every id in members { id < combination.size and combination[id] })
+    and every id in 0..combination.size {
+      if combination[id] {
+        any member in members { member == id }
+      }
+    }
+}
+
+pub spec fn count_down(pieces: [PieceId], down: [Bool]) -> Int {
+  pieces.count(id => id < down.size and down[id])
+}
+
+// A flag for each piece that's down: it's broken, or has fewer of its needs left than it requires.
+pub spec fn Model.effect(self, combination: [Bool]) -> [Bool] {
+  opaque
+
+  claim result.size == combination.size
+
+  if not (0 < combination.size <= @pieces.size) { return combination }
+  id = combination.size - 1
+  earlier = @effect(combination[..id])
+  needs_left = @pieces[id].needs.size - count_down(@pieces[id].needs, earlier)
+  earlier + [combination[id] or needs_left < @pieces[id].required]
+}
+
+pub spec fn Model.stops(self, combination: [Bool], id: Int) -> Bool {
+  0 <= id < combination.size and @effect(combination)[id]
+}
+
+pub spec fn Model.is_combination(self, flags: [Bool]) -> Bool {
+  flags.size == @pieces.size and every id in 0..flags.size {
+    if flags[id] { @pieces[id].is_component }
+  }
+}
+
+// It stops the service, and repairing any one of its members brings the service back.
+pub spec fn Model.is_minimal(self, combination: [Bool], service: Int) -> Bool {
+  @is_combination(combination)
+    and @stops(combination, service)
+    and every id in 0..combination.size {
+      if combination[id] { not @stops(combination.with_item_at(id, false), service) }
+    }
 }

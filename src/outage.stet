@@ -1,6 +1,8 @@
 // An outage is a set of broken components, along with the pieces that are down as a result.
 // Breaking or repairing a component visits only the pieces that it affects.
-import ./model { Model, PieceId }
+part proofs/outage
+
+import ./model { count_down, lists_members, Model, PieceId }
 
 pub type Outage {
   pub readonly model: Frozen<Model>,
@@ -10,40 +12,79 @@ pub type Outage {
   // How many more of its needs each piece could lose. It's negative if too many are down already.
   pub readonly slack: List<Int>,
 }
+  claim @broken.size == @down.size == @model.pieces.size
+  claim is_slack_right(@model, @down, @slack)
+
+  // The pieces that are down are just those that the model says are stopped.
+  claim @down == @model.effect(@broken)
 
 // Returns an outage in which nothing is broken.
 pub fn Outage.new(model: Frozen<Model>) -> Outage {
-  Outage {
-    model,
-    broken: List.filled(model.pieces.size, false),
-    down: List.filled(model.pieces.size, false),
-    slack: model.pieces.map(piece => piece.spares()),
-  }
+  claim identical(result.model, model)
+  claim every is_broken in result.broken { not is_broken }
+
+  nothing = List.filled(model.pieces.size, false)
+  slack = model.pieces.map(piece => piece.spares())
+  prove is_slack_right(model, nothing, slack)
+  proof model.settled_is_effect(nothing, nothing)
+  Outage { model, broken: nothing, down: nothing, slack }
 }
 
 pub fn Outage.of(model: Frozen<Model>, components: [PieceId]) -> Outage {
+  claim identical(result.model, model)
+  claim every id, is_broken in result.broken { is_broken == components.has(id) }
+
   var outage = Outage(model)
-  for component in components { outage.set_broken(component, true) }
+  for at, component in components {
+    invariant identical(outage.model, model)
+    invariant every id, is_broken in outage.broken { is_broken == components[..at].has(id) }
+
+    outage.set_broken(component, true)
+  }
+
   outage
 }
 
 pub fn Outage.set_broken(edit self, component: PieceId, is_broken: Bool) {
+  require component < @broken.size
+  claim identical(@model, old @model)
+  claim @broken == (old @broken).with_item_at(component, is_broken)
+
   @broken[component] = is_broken
   var stale: List<PieceId> = [component]
   while stale.pop() is some(id) {
+    invariant is_slack_right(@model, @down, @slack)
+    invariant every each in 0..@down.size {
+      @down[each] == (@broken[each] or @slack[each] < 0) or stale.has(each)
+    }
+
     is_down = @broken[id] or @slack[id] < 0
     if is_down == @down[id] { continue }
 
+    spec down_before = @down
+    spec slack_before = @slack
     @down[id] = is_down
-    for dependent in @model.dependents[id] {
+    for at, dependent in @model.dependents[id] {
+      invariant every each in 0..@down.size {
+        @down[each] == (@broken[each] or @slack[each] < 0) or stale.has(each)
+      }
+
+      invariant is_passed_on(@model.dependents[id][..at], is_down, slack_before, @slack)
+
       @slack[dependent] += if is_down { -1 } else { 1 }
       stale.push(dependent)
     }
+
+    proof passing_on_keeps_slack(@model, id, down_before, slack_before, @slack)
   }
+
+  proof @model.settled_is_effect(@broken, @down)
 }
 
 // Returns the broken components, in the model's order.
 pub fn Outage.members(self) -> List<PieceId> {
+  claim lists_members(result, @broken)
+
   var members = List<PieceId>()
   for id, is_broken in @broken {
     if is_broken { members.push(id) }
@@ -55,12 +96,32 @@ pub fn Outage.members(self) -> List<PieceId> {
 // Returns the broken components whose repair alone would bring back at least one of `pieces`, which
 // are all down. The outage ends up as it was.
 pub fn Outage.single_repairs(edit self, pieces: [PieceId]) -> List<PieceId> {
+  require pieces.all(id => id < @down.size)
+  claim identical(@model, old @model) and @broken == old @broken
+  claim every member in result { member < @broken.size }
+  claim every member, is_broken in @broken {
+    result.has(member) == (is_broken and restores_any(@model, @broken, member, pieces))
+  }
+
+  members = @members()
   var repairs = List<PieceId>()
-  for member in @members() {
+  for at, member in members {
+    invariant identical(@model, old @model) and @broken == old @broken
+    invariant every each in repairs { each < @broken.size }
+    invariant every each in 0..@broken.size {
+      repairs.has(each)
+        == (members[..at].has(each) and restores_any(old @model, old @broken, each, pieces))
+    }
+
     @set_broken(member, false)
     if pieces.any(id => not @down[id]) { repairs.push(member) }
     @set_broken(member, true)
   }
 
   repairs
+}
+
+pub spec fn restores_any(model: Model, broken: [Bool], member: Int, pieces: [PieceId]) -> Bool {
+  0 <= member < broken.size
+    and any id in pieces { not model.stops(broken.with_item_at(member, false), id) }
 }

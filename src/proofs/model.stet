@@ -1,0 +1,86 @@
+// Facts about the effect of a combination, for other modules' proofs.
+part of model
+
+// Every piece agrees with its needs.
+pub spec fn Model.is_settled(self, broken: [Bool], down: [Bool]) -> Bool {
+  broken.size == down.size <= @pieces.size and every id in 0..down.size {
+    down[id] == (broken[id] or count_down(@pieces[id].needs, down) > @pieces[id].spares())
+  }
+}
+
+pub proof fn count_down_grows(pieces: [PieceId], fewer: [Bool], more: [Bool]) {
+  require every id in pieces {
+    if id < fewer.size and fewer[id] { id < more.size and more[id] }
+  }
+
+  claim count_down(pieces, fewer) <= count_down(pieces, more)
+}
+
+pub proof fn Model.effect_is_settled(self, broken: [Bool]) {
+  require broken.size <= @pieces.size
+  claim @is_settled(broken, @effect(broken))
+
+  if broken.size > 0 {
+    start = broken[..broken.size - 1]
+    @effect_is_settled(start)
+    earlier = @effect(start)
+    down = @effect(broken)
+    prove down
+      == earlier + [
+        broken[start.size]
+          or count_down(@pieces[start.size].needs, earlier) > @pieces[start.size].spares(),
+      ]
+    prove every id in 0..broken.size {
+      count_down(@pieces[id].needs, down) == count_down(@pieces[id].needs, earlier)
+    } by {
+      count_down_grows(@pieces[id].needs, down, earlier)
+      count_down_grows(@pieces[id].needs, earlier, down)
+    }
+  }
+}
+
+proof fn Model.settled_grows(
+  self,
+  fewer: [Bool],
+  fewer_down: [Bool],
+  more: [Bool],
+  more_down: [Bool],
+  count: Int,
+) {
+  require @is_settled(fewer, fewer_down), @is_settled(more, more_down), is_within(fewer, more)
+  require 0 <= count <= fewer.size
+  claim every id in 0..count {
+    if fewer_down[id] { more_down[id] }
+  }
+
+  if count > 0 {
+    @settled_grows(fewer, fewer_down, more, more_down, count - 1)
+    count_down_grows(@pieces[count - 1].needs, fewer_down, more_down)
+  }
+}
+
+pub spec fn is_within(fewer: [Bool], more: [Bool]) -> Bool {
+  fewer.size == more.size and every id in 0..fewer.size {
+    if fewer[id] { more[id] }
+  }
+}
+
+// With no cycles, there's only one way for every piece to agree with its needs.
+pub proof fn Model.settled_is_effect(self, broken: [Bool], down: [Bool]) {
+  require @is_settled(broken, down)
+  claim down == @effect(broken)
+
+  @effect_is_settled(broken)
+  @settled_grows(broken, down, broken, @effect(broken), broken.size)
+  @settled_grows(broken, @effect(broken), broken, down, broken.size)
+}
+
+// Breaking more never brings a piece back.
+pub proof fn Model.effect_grows(self, fewer: [Bool], more: [Bool]) {
+  require is_within(fewer, more), more.size == @pieces.size
+  claim is_within(@effect(fewer), @effect(more))
+
+  @effect_is_settled(fewer)
+  @effect_is_settled(more)
+  @settled_grows(fewer, @effect(fewer), more, @effect(more), more.size)
+}
