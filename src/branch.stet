@@ -1,6 +1,6 @@
 // A branch of a search stands for all the combinations that agree with a list of assumptions.
-import ./model { Model, PieceId }
-import ./outage { Outage }
+import ./model { is_within, Model, PieceId }
+import ./outage { Outage, restores_any }
 
 // Something that's true or false of each combination: that a component is one of its members, or
 // that it takes a piece down.
@@ -24,13 +24,20 @@ pub type Branch {
   pub readonly best: Outage,   // Only the components that are assumed to break are broken.
   pub readonly worst: Outage,  // Every component is broken, unless it's assumed not to be.
 }
+  claim identical(@best.model, @worst.model) and @service < @best.broken.size
+  claim @best.model.is_combination(@best.broken)
 
 // Returns the branch that has every combination.
 pub fn Branch.new(model: Frozen<Model>, service: PieceId) -> Branch {
   require service < model.pieces.size
 
+  claim identical(result.best.model, model) and result.service == service
+  claim result.assumptions.is_empty()
+
   var worst = Outage(model)
   for id, piece in model.pieces {
+    invariant identical(worst.model, model)
+
     if piece.is_component { worst.set_broken(id, true) }
   }
 
@@ -38,6 +45,9 @@ pub fn Branch.new(model: Frozen<Model>, service: PieceId) -> Branch {
 }
 
 pub fn Branch.assume(edit self, assumption: Assumption) {
+  require if assumption.fact is :breaks(id) { @best.model.pieces[id].is_component }
+  claim @is_same_search(old self) and @assumptions == old @assumptions + [assumption]
+
   if assumption.fact is :breaks(id) {
     if assumption.holds { @best.set_broken(id, true) } else { @worst.set_broken(id, false) }
   }
@@ -47,6 +57,13 @@ pub fn Branch.assume(edit self, assumption: Assumption) {
 
 // Takes back the latest assumption, and returns it.
 pub fn Branch.retract(edit self) -> Assumption? {
+  claim @is_same_search(old self)
+  claim if result is some(latest) {
+    old @assumptions == @assumptions + [latest]
+  } else {
+    @assumptions.is_empty() and (old @assumptions).is_empty()
+  }
+
   assumption = try @assumptions.pop()
   if assumption.fact is :breaks(id) {
     if assumption.holds { @best.set_broken(id, false) } else { @worst.set_broken(id, true) }
@@ -71,6 +88,11 @@ pub fn Branch.has_best(self) -> Bool { @assumptions.all(assumption => assumption
 
 // Returns whether each component that's assumed to break is needed to keep all of `pieces` down.
 pub fn Branch.needs_every_member(edit self, pieces: [PieceId]) -> Bool {
+  claim identical(self, old self)
+  claim result == every id, is_broken in @best.broken {
+    if is_broken { restores_any(@best.model, @best.broken, id, pieces) }
+  }
+
   @best.single_repairs(pieces) == @best.members()
 }
 
@@ -90,4 +112,14 @@ table chance(is_down_at_best: Bool, is_down_at_worst: Bool) -> Chance {
   true  | _     => :certain
   false | true  => :possible
   false | false => :impossible
+}
+
+// ## Terms for claims
+
+pub spec fn Branch.is_same_search(self, other: Branch) -> Bool {
+  identical(@best.model, other.best.model) and @service == other.service
+}
+
+pub spec fn Branch.is_minimal(self, combination: [Bool]) -> Bool {
+  @best.model.is_minimal(combination, @service)
 }

@@ -97,21 +97,15 @@ pub fn Outage.members(self) -> List<PieceId> {
 // are all down. The outage ends up as it was.
 pub fn Outage.single_repairs(edit self, pieces: [PieceId]) -> List<PieceId> {
   require pieces.all(id => id < @down.size)
-  claim identical(@model, old @model) and @broken == old @broken
-  claim every member in result { member < @broken.size }
-  claim every member, is_broken in @broken {
-    result.has(member) == (is_broken and restores_any(@model, @broken, member, pieces))
-  }
+  claim identical(self, old self)
+  claim result == @members().filter(member => restores_any(@model, @broken, member, pieces))
 
   members = @members()
   var repairs = List<PieceId>()
   for at, member in members {
     invariant identical(@model, old @model) and @broken == old @broken
-    invariant every each in repairs { each < @broken.size }
-    invariant every each in 0..@broken.size {
-      repairs.has(each)
-        == (members[..at].has(each) and restores_any(old @model, old @broken, each, pieces))
-    }
+    invariant repairs
+      == members[..at].filter(each => restores_any(old @model, old @broken, each, pieces))
 
     @set_broken(member, false)
     if pieces.any(id => not @down[id]) { repairs.push(member) }

@@ -6,7 +6,7 @@
 import ./branch { Assumption, Branch, Fact }
 import ./choice
 import ./estimate { Estimate }
-import ./model { Model, PieceId }
+import ./model { lists_members, Model, PieceId }
 import ./survey { Survey }
 
 pub type Search {
@@ -21,6 +21,7 @@ pub type Search {
   // The least that a combination's size could be, in the branches that this pass has put off.
   next_size: Size? = none,
 }
+  claim if @next_size is some(size) { size > @finished_size + 1 }
 
 // What to do with a branch.
 type Verdict = found(List<PieceId>) | nothing_new | put_off(least_size: Size) | split(Fact)
@@ -32,6 +33,18 @@ pub fn Search.new(model: Frozen<Model>, service: PieceId) -> Search {
 // Examines one branch, and returns the members of the combination that it found there, if any.
 pub fn Search.step(edit self) -> List<PieceId>? {
   require not @is_complete
+  claim @branch.is_same_search(old @branch)
+
+  // What's found stops the service, and repairing any one of its members brings the service back.
+  claim if result is some(members) {
+    any combination: List<Bool> {
+      lists_members(members, combination) and @branch.is_minimal(combination)
+    }
+  }
+
+  // The smallest come first.
+  claim if result is some(members) { members.size == old @finished_size + 1 }
+  claim @finished_size >= old @finished_size
 
   match examine(edit @branch, @finished_size + 1) {
     :split(fact) => @branch.assume(Assumption { fact, holds: true })
@@ -51,7 +64,11 @@ pub fn Search.step(edit self) -> List<PieceId>? {
 
 // Moves to the next branch of this pass, or if there isn't one, to the start of the next pass.
 fn Search.leave_branch(edit self) {
+  claim @branch.is_same_search(old @branch) and @finished_size >= old @finished_size
+
   while @branch.retract() is some(latest) {
+    invariant @branch.is_same_search(old @branch)
+
     if latest.holds { return @branch.assume(Assumption { ..latest, holds: false }) }
   }
 
@@ -59,6 +76,14 @@ fn Search.leave_branch(edit self) {
 }
 
 fn examine(edit branch: Branch, size: Size) -> Verdict {
+  claim identical(branch, old branch)
+  claim if result is :put_off(least_size) { least_size > size }
+  claim if result is :found(members) {
+    members.size == size
+      and lists_members(members, branch.best.broken)
+      and branch.is_minimal(branch.best.broken)
+  }
+
   if branch.is_contradictory() or not branch.worst.down[branch.service] { return :nothing_new }
 
   // A member that makes no difference now won't make one when more are added.

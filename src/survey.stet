@@ -18,6 +18,10 @@ pub type Survey {
 }
 
 pub fn Survey.new(branch: Branch) -> Survey {
+  claim if branch.best.down[branch.service] {
+    every id in result.frontier { id == branch.service }
+  }
+
   pieces = branch.best.model.pieces
   chances = branch.chances()
   var causes = List.filled(pieces.size, List<PieceId>())
@@ -26,6 +30,11 @@ pub fn Survey.new(branch: Branch) -> Survey {
 
   users[branch.service] = 1
   for id in reverse 0..pieces.size {
+    invariant if branch.best.down[branch.service] {
+      (every each in frontier { each == branch.service })
+        and every each, count in users { count == 0 or each == branch.service }
+    }
+
     if users[id] == 0 { continue }
     if branch.best.down[id] {
       frontier.push(id)
