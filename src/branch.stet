@@ -1,10 +1,18 @@
 // A branch of a search stands for all the combinations that agree with a list of assumptions.
+part proofs/branch
+
 import ./model { is_within, Model, PieceId }
 import ./outage { Outage, restores_any }
 
 // Something that's true or false of each combination: that a component is one of its members, or
 // that it takes a piece down.
 pub type Fact = breaks(PieceId) | stops(PieceId)
+
+fn Fact.piece(self) -> PieceId {
+  match self {
+    :breaks(id) | :stops(id) => id
+  }
+}
 
 pub data Assumption { fact: Fact, holds: Bool }
 
@@ -26,6 +34,11 @@ pub type Branch {
 }
   claim identical(@best.model, @worst.model) and @service < @best.broken.size
   claim @best.model.is_combination(@best.broken)
+  claim every assumption in @assumptions { assumption.fact.piece() < @best.broken.size }
+  claim every id, piece in @best.model.pieces {
+    (if @best.broken[id] { @assumes(:breaks(id), true) })
+      and if piece.is_component and not @worst.broken[id] { @assumes(:breaks(id), false) }
+  }
 
 // Returns the branch that has every combination.
 pub fn Branch.new(model: Frozen<Model>, service: PieceId) -> Branch {
@@ -37,6 +50,9 @@ pub fn Branch.new(model: Frozen<Model>, service: PieceId) -> Branch {
   var worst = Outage(model)
   for id, piece in model.pieces {
     invariant identical(worst.model, model)
+    invariant every each in 0..id {
+      if model.pieces[each].is_component { worst.broken[each] }
+    }
 
     if piece.is_component { worst.set_broken(id, true) }
   }
@@ -45,6 +61,7 @@ pub fn Branch.new(model: Frozen<Model>, service: PieceId) -> Branch {
 }
 
 pub fn Branch.assume(edit self, assumption: Assumption) {
+  require assumption.fact.piece() < @best.broken.size
   require if assumption.fact is :breaks(id) { @best.model.pieces[id].is_component }
   claim @is_same_search(old self) and @assumptions == old @assumptions + [assumption]
 
@@ -74,6 +91,12 @@ pub fn Branch.retract(edit self) -> Assumption? {
 
 // Returns whether the best and worst cases show that an assumption can't be met.
 pub fn Branch.is_contradictory(self) -> Bool {
+  claim every combination: List<Bool> {
+    if @has(combination) { not result }
+  } by {
+    @is_between_cases(combination)
+  }
+
   @assumptions.any(assumption => {
     if assumption.holds {
       not assumption.is_met_by(@worst)
@@ -84,7 +107,11 @@ pub fn Branch.is_contradictory(self) -> Bool {
 }
 
 // Returns whether the best case is itself one of the branch's combinations.
-pub fn Branch.has_best(self) -> Bool { @assumptions.all(assumption => assumption.is_met_by(@best)) }
+pub fn Branch.has_best(self) -> Bool {
+  claim result == @has(@best.broken)
+
+  @assumptions.all(assumption => assumption.is_met_by(@best))
+}
 
 // Returns whether each component that's assumed to break is needed to keep all of `pieces` down.
 pub fn Branch.needs_every_member(edit self, pieces: [PieceId]) -> Bool {
@@ -98,8 +125,20 @@ pub fn Branch.needs_every_member(edit self, pieces: [PieceId]) -> Bool {
 
 // Returns each piece's chance of being down.
 pub fn Branch.chances(self) -> List<Chance> {
+  claim result.size == @best.down.size
+  claim every combination: List<Bool> {
+    if @has(combination) { are_chances_right(result, @best.model.effect(combination)) }
+  } by {
+    @is_between_cases(combination)
+  }
+
   var chances = List.filled_by(@best.down.size, id => chance(@best.down[id], @worst.down[id]))
   for assumption in @assumptions {
+    invariant every id, each in chances {
+      (if each is :certain { @best.down[id] or @assumes(:stops(id), true) })
+        and if each is :impossible { not @worst.down[id] or @assumes(:stops(id), false) }
+    }
+
     if assumption.fact is :stops(id) {
       chances[id] = if assumption.holds { :certain } else { :impossible }
     }
@@ -122,4 +161,26 @@ pub spec fn Branch.is_same_search(self, other: Branch) -> Bool {
 
 pub spec fn Branch.is_minimal(self, combination: [Bool]) -> Bool {
   @best.model.is_minimal(combination, @service)
+}
+
+pub spec fn Assumption.is_true_of(self, model: Model, combination: [Bool]) -> Bool {
+  @holds == match @fact {
+    :breaks(id) => id < combination.size and combination[id]
+    :stops(id) => model.stops(combination, id)
+  }
+}
+
+pub spec fn Branch.has(self, combination: [Bool]) -> Bool {
+  @best.model.is_combination(combination)
+    and every assumption in @assumptions { assumption.is_true_of(@best.model, combination) }
+}
+
+pub spec fn are_chances_right(chances: [Chance], down: [Bool]) -> Bool {
+  chances.size == down.size and every id, each in chances {
+    each != if down[id] { :impossible } else { :certain }
+  }
+}
+
+spec fn Branch.assumes(self, fact: Fact, holds: Bool) -> Bool {
+  @assumptions.has(Assumption { fact, holds })
 }

@@ -1,6 +1,9 @@
 // A survey finds the part of the model that still matters in a branch.
-import ./branch { Branch, Chance }
-import ./model { Piece, PieceId }
+part proofs/survey
+
+import ./branch { are_chances_right, Branch, Chance }
+import ./model { count_down, count_down_grows, Piece, PieceId }
+import ./outage { restores_any }
 
 pub type Survey {
   pub readonly chances: List<Chance>,
@@ -18,6 +21,13 @@ pub type Survey {
 }
 
 pub fn Survey.new(branch: Branch) -> Survey {
+  claim result.is_of(branch)
+  claim every combination: List<Bool> {
+    if branch.has(combination) {
+      are_chances_right(result.chances, branch.best.model.effect(combination))
+    }
+  }
+
   claim if branch.best.down[branch.service] {
     every id in result.frontier { id == branch.service }
   }
@@ -30,6 +40,19 @@ pub fn Survey.new(branch: Branch) -> Survey {
 
   users[branch.service] = 1
   for id in reverse 0..pieces.size {
+    invariant every each in 0..id { causes[each].is_empty() }
+    invariant every each in id..pieces.size {
+      has_right_causes(branch, chances, each, users[each], causes[each])
+    }
+
+    invariant every each in id..pieces.size {
+      if users[each] > 0 and branch.best.down[each] { frontier.has(each) }
+    }
+
+    invariant every each, count in users {
+      count == Int(each == branch.service) + count_users(causes, each)
+    }
+
     invariant if branch.best.down[branch.service] {
       (every each in frontier { each == branch.service })
         and every each, count in users { count == 0 or each == branch.service }
@@ -40,7 +63,16 @@ pub fn Survey.new(branch: Branch) -> Survey {
       frontier.push(id)
     } else {
       causes[id] = causes_of(pieces[id], chances)
-      for cause in causes[id] { users[cause] += 1 }
+      spec users_before = users
+      for at, cause in causes[id] {
+        invariant every each, count in users {
+          count == users_before[each] + causes[id][..at].count_of(each)
+        }
+
+        invariant every each in id..pieces.size { users[each] == users_before[each] }
+
+        users[cause] += 1
+      }
     }
   }
 
@@ -49,9 +81,50 @@ pub fn Survey.new(branch: Branch) -> Survey {
 
 // If enough needs are certain to go down, the others don't matter. If too few can, none of them do.
 fn causes_of(piece: Piece, chances: [Chance]) -> List<PieceId> {
+  claim are_causes(result, piece, chances)
+
   certain = piece.needs.filter(need => chances[need] is :certain)
   if certain.size > piece.spares() { return certain }
 
   possible = piece.needs.filter(need => chances[need] is not :impossible)
   if possible.size > piece.spares() { possible } else { [] }
+}
+
+// ## Terms for claims
+
+pub spec fn Survey.is_of(self, branch: Branch) -> Bool {
+  @chances.size == @causes.size == @users.size == branch.best.down.size
+    and every id, count in @users {
+      count == Int(id == branch.service) + count_users(@causes, id)
+        and has_right_causes(branch, @chances, id, count, @causes[id])
+        and if count > 0 and branch.best.down[id] { @frontier.has(id) }
+    }
+}
+
+pub spec fn count_users(causes: [List<PieceId>], id: PieceId) -> Int {
+  causes.sum(each => each.count_of(id))
+}
+
+spec fn has_right_causes(
+  branch: Branch,
+  chances: [Chance],
+  id: PieceId,
+  users: Size,
+  causes: [PieceId],
+) -> Bool {
+  if id < branch.best.down.size and users > 0 and not branch.best.down[id] {
+    are_causes(causes, branch.best.model.pieces[id], chances)
+  } else {
+    causes.is_empty()
+  }
+}
+
+// They're some of the piece's needs, and if the chances are right, the rest can be ignored.
+spec fn are_causes(causes: [PieceId], piece: Piece, chances: [Chance]) -> Bool {
+  (every cause in causes { piece.needs.has(cause) }) and every down: List<Bool> {
+    count_down(causes, down) <= count_down(piece.needs, down)
+      and if are_chances_right(chances, down) and count_down(piece.needs, down) > piece.spares() {
+        count_down(causes, down) > piece.spares()
+      }
+  }
 }
