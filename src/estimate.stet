@@ -3,9 +3,11 @@
 //
 // A piece costs one component if it can break, or else the total for the cheapest causes that would
 // take it down. Its users then divide that cost among them, so a shared component counts once.
-import ./branch { Branch }
-import ./model { PieceId }
-import ./survey { Survey }
+part proofs/estimate
+
+import ./branch { are_chances_right, Branch }
+import ./model { count_down, PieceId, size_of }
+import ./survey { count_users, Survey }
 
 // The cost of one component. It's large so that little is lost when a share is rounded down.
 const unit = 1 << 30
@@ -16,27 +18,53 @@ pub type Estimate {
 }
 
 pub fn Estimate.new(branch: Branch, survey: Survey) -> Estimate {
+  proved require survey.is_of(branch)
+  claim result.is_of(branch, survey)
+
   var shares = List<Size?>.filled(survey.users.size, none)
   for id, users in survey.users {
-    if users > 0 and cost(branch, id, survey.causes[id], shares) is some(total) {
-      shares[id] = total / users
-    }
+    invariant every each in 0..id { is_fair_share(branch, survey, shares[..each], shares[each]) }
+
+    spec before = shares
+    if users > 0 { shares[id] = next_share(branch, survey, shares[..id]) }
+    prove every each in 0..=id { shares[..each] == before[..each] }
   }
 
   Estimate { shares }
 }
 
-fn cost(branch: Branch, id: PieceId, causes: [PieceId], shares: [Size?]) -> Size? {
+// Returns the share of the piece that comes after those in `earlier`.
+fn next_share(branch: Branch, survey: Survey, earlier: [Size?]) -> Size? {
+  proved require survey.is_of(branch)
+  claim is_fair_share(branch, survey, earlier, result)
+
+  id = earlier.size
   if branch.best.down[id] { return 0 }
 
   enough = branch.best.model.pieces[id].spares() + 1
-  by_causes = cheapest_total(causes.filter_map(cause => shares[cause]), enough)
-  if branch.worst.broken[id] { min(by_causes else unit, unit) } else { by_causes }
+  by_causes = cheapest_total(known_shares(survey.causes[id], earlier), enough)
+  cost = if branch.worst.broken[id] { min(by_causes else unit, unit) } else { try by_causes }
+  cost / survey.users[id]
+}
+
+fn known_shares(causes: [PieceId], shares: [Size?]) -> List<Size> {
+  proved require every cause in causes { cause < shares.size }
+  claim result == shares_of(causes, shares)
+
+  causes.filter_map(cause => shares[cause])
 }
 
 fn cheapest_total(take costs: List<Size>, count: Size) -> Size? {
+  require count > 0
+  claim if result is some(total) {
+    is_at_most_cheapest(total, old costs, count)
+  } else {
+    (old costs).size < count
+  }
+
   if costs.size < count { return none }
   costs.sort()
+  proof first_are_cheapest(old costs, costs, count)
   costs[..count].sum()
 }
 
