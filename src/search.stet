@@ -3,10 +3,13 @@
 // There's a pass for each size. A pass walks a tree of branches, depth first, and splits each one
 // on a fact: first it's assumed to hold, and then not to. The two halves share no combination, so
 // nothing has to be remembered about those that were found, and a search's memory doesn't grow.
-import ./branch { Assumption, Branch, Fact }
+part proofs/search
+
+import ./branch { are_chances_right, Assumption, Branch, Fact }
 import ./choice
 import ./estimate { Estimate }
-import ./model { lists_members, Model, PieceId }
+import ./model { is_within, lists_members, Model, PieceId, size_of }
+import ./outage { restores_any }
 import ./survey { Survey }
 
 pub type Search {
@@ -22,11 +25,39 @@ pub type Search {
   next_size: Size? = none,
 }
   claim if @next_size is some(size) { size > @finished_size + 1 }
+  claim every combination: List<Bool> {
+    if @owes(combination) { @is_ahead(combination) or @is_put_off(combination) }
+  }
+
+// Whether a combination is one that the search has yet to find. It owes none of a finished size.
+pub spec fn Search.owes(self, combination: [Bool]) -> Bool {
+  not @is_complete
+    and @branch.is_minimal(combination)
+    and size_of(combination) > @finished_size
+    and (size_of(combination) > @finished_size + 1 or @is_ahead(combination))
+}
 
 // What to do with a branch.
 type Verdict = found(List<PieceId>) | nothing_new | put_off(least_size: Size) | split(Fact)
 
+// Whether a verdict is right about one of its branch's minimal combinations.
+spec fn Verdict.accounts_for(self, combination: [Bool], branch: Branch, size: Int) -> Bool {
+  match self {
+    :found(_) => combination == branch.best.broken
+    :nothing_new => size_of(combination) < size
+    :put_off(least_size) => size_of(combination) >= least_size
+    :split(_) => true
+  }
+}
+
 pub fn Search.new(model: Frozen<Model>, service: PieceId) -> Search {
+  // At first, it owes every minimal combination.
+  claim every combination: List<Bool> {
+    result.owes(combination) == model.is_minimal(combination, service)
+  } by {
+    nothing_stops_nothing(model, combination, service)
+  }
+
   Search { branch: Branch(model, service) }
 }
 
@@ -42,12 +73,24 @@ pub fn Search.step(edit self) -> List<PieceId>? {
     }
   }
 
+  // A combination only stops being owed by being found, and only one that's owed is found. So none
+  // is missed or repeated.
+  claim every combination: List<Bool> {
+    if result is some(members)
+        and combination.size == @branch.best.broken.size
+        and lists_members(members, combination) {
+      (old self).owes(combination) and not @owes(combination)
+    } else {
+      @owes(combination) == (old self).owes(combination)
+    }
+  }
+
   // The smallest come first.
   claim if result is some(members) { members.size == old @finished_size + 1 }
   claim @finished_size >= old @finished_size
 
   match examine(edit @branch, @finished_size + 1) {
-    :split(fact) => @branch.assume(Assumption { fact, holds: true })
+    :split(fact) => @split_branch(fact)
     :nothing_new => @leave_branch()
     :put_off(least_size) => {
       @next_size = min(@next_size else least_size, least_size)
@@ -62,40 +105,94 @@ pub fn Search.step(edit self) -> List<PieceId>? {
   none
 }
 
+fn Search.split_branch(edit self, fact: Fact) {
+  claim @branch.is_same_search(old @branch)
+  claim every combination: List<Bool> { @owes(combination) == (old self).owes(combination) }
+
+  @branch.assume(Assumption { fact, holds: true })
+  proof splitting_keeps_ahead(old @branch, @branch, Assumption { fact, holds: true })
+}
+
 // Moves to the next branch of this pass, or if there isn't one, to the start of the next pass.
 fn Search.leave_branch(edit self) {
-  claim @branch.is_same_search(old @branch) and @finished_size >= old @finished_size
-
-  while @branch.retract() is some(latest) {
-    invariant @branch.is_same_search(old @branch)
-
-    if latest.holds { return @branch.assume(Assumption { ..latest, holds: false }) }
+  require not @is_complete
+  proved require every combination: List<Bool> {
+    if @owes(combination) and @branch.has(combination) {
+      size_of(combination) == @finished_size + 1 or @is_put_off(combination)
+    }
   }
 
+  claim every combination: List<Bool> {
+    @owes(combination)
+      == ((old self).owes(combination)
+        and not ((old @branch).has(combination) and size_of(combination) == old @finished_size + 1))
+  }
+
+  claim @branch.is_same_search(old @branch) and @finished_size >= old @finished_size
+
+  if backtrack(edit @branch) { return }
   if @next_size.take() is some(size) { @finished_size = size - 1 } else { @is_complete = true }
+}
+
+// Moves to the second half of the latest split whose first half this was. Returns false if there's
+// no such split, and then no assumptions are left.
+fn backtrack(edit branch: Branch) -> Bool {
+  claim branch.is_same_search(old branch) and (result or branch.assumptions.is_empty())
+  claim every combination: List<Bool> {
+    comes_after(old branch, combination)
+      == (result and (branch.has(combination) or comes_after(branch, combination)))
+  }
+
+  loop {
+    invariant branch.is_same_search(old branch)
+    invariant every combination: List<Bool> {
+      comes_after(branch, combination) == comes_after(old branch, combination)
+    }
+
+    spec half = branch
+    latest = branch.retract() else return false
+    proof splitting_keeps_ahead(branch, half, latest)
+    if latest.holds {
+      spec whole = branch
+      branch.assume(Assumption { ..latest, holds: false })
+      proof splitting_keeps_ahead(whole, branch, Assumption { ..latest, holds: false })
+      return true
+    }
+  }
 }
 
 fn examine(edit branch: Branch, size: Size) -> Verdict {
   claim identical(branch, old branch)
+  claim every combination: List<Bool> {
+    if branch.has(combination) and branch.is_minimal(combination) {
+      result.accounts_for(combination, branch, size)
+    }
+  }
+
   claim if result is :put_off(least_size) { least_size > size }
   claim if result is :found(members) {
     members.size == size
       and lists_members(members, branch.best.broken)
       and branch.is_minimal(branch.best.broken)
+      and branch.has(branch.best.broken)
   }
 
+  proof cases_bound_minimal(branch)
   if branch.is_contradictory() or not branch.worst.down[branch.service] { return :nothing_new }
 
   // A member that makes no difference now won't make one when more are added.
   survey = Survey(branch)
+  proof survey_covers_minimal(branch, survey)
   if not branch.needs_every_member(survey.frontier) { return :nothing_new }
 
   members = branch.best.members()
+  if members.size > size { panic("a pass breaks no more components than its size") }
   if branch.best.down[branch.service] {
     return if members.size == size and branch.has_best() { :found(members) } else { :nothing_new }
   }
 
   estimate = Estimate(branch, survey)
+  proof estimate_bounds_minimal(branch, survey, estimate)
   more = estimate.components_to_stop(branch.service) else return :nothing_new
   least_size = members.size + max(more, 1)
   if least_size > size {

@@ -22,12 +22,6 @@ pub type Survey {
 
 pub fn Survey.new(branch: Branch) -> Survey {
   claim result.is_of(branch)
-  claim every combination: List<Bool> {
-    if branch.has(combination) {
-      are_chances_right(result.chances, branch.best.model.effect(combination))
-    }
-  }
-
   claim if branch.best.down[branch.service] {
     every id in result.frontier { id == branch.service }
   }
@@ -93,7 +87,12 @@ fn causes_of(piece: Piece, chances: [Chance]) -> List<PieceId> {
 // ## Terms for claims
 
 pub spec fn Survey.is_of(self, branch: Branch) -> Bool {
-  @chances.size == @causes.size == @users.size == branch.best.down.size
+  (every combination: List<Bool> {
+    if branch.has(combination) {
+      are_chances_right(@chances, branch.best.model.effect(combination))
+    }
+  })
+    and @chances.size == @causes.size == @users.size == branch.best.down.size
     and every id, count in @users {
       count == Int(id == branch.service) + count_users(@causes, id)
         and has_right_causes(branch, @chances, id, count, @causes[id])
