@@ -1,7 +1,7 @@
 // A branch of a search stands for all the combinations that agree with a list of assumptions.
 part proofs/branch
 
-import ./model { is_within, Model, PieceId }
+import ./model { count_down, is_within, Model, PieceId }
 import ./outage { Outage, restores_any }
 
 // Something that's true or false of each combination: that a component is one of its members, or
@@ -144,7 +144,28 @@ pub fn Branch.chances(self) -> List<Chance> {
     }
   }
 
+  rule_out_needs(@best.model, edit chances)
   chances
+}
+
+// A piece that stays up and has no spares keeps its needs up too. Without this, a search would
+// look inside a shared piece once for each path that leads to it.
+fn rule_out_needs(model: Model, edit chances: List<Chance>) {
+  require chances.size == model.pieces.size
+  claim chances.size == model.pieces.size
+  claim stay_right(model, old chances, chances)
+
+  for id, piece in reverse model.pieces {
+    invariant stay_right(model, old chances, chances)
+
+    if chances[id] is not :impossible or piece.spares() > 0 { continue }
+    for need in piece.needs {
+      invariant stay_right(model, old chances, chances) and chances[id] is :impossible
+
+      proof need_stays_up(model, id, need)
+      chances[need] = :impossible
+    }
+  }
 }
 
 table chance(is_down_at_best: Bool, is_down_at_worst: Bool) -> Chance {

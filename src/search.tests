@@ -105,3 +105,14 @@ test "a single very large combination takes steps in proportion to its size" {
   for i in 0..100 { source.add("component copy{i}\n") }
   expect counts_within(300, source) == Map.of_pairs([(100, 1)])
 }
+
+test "a piece that many paths lead to is searched once" {
+  var source = "component a0\ncomponent b0\nservice s needs all of a30 b30\n"
+  for tier in 1..=30 {
+    for side in ["a", "b"] {
+      source.add("service {side}{tier} needs all of a{tier - 1} b{tier - 1}\n")
+    }
+  }
+
+  expect counts_within(1_000, source) == Map.of_pairs([(1, 2)])
+}

@@ -13,3 +13,23 @@ pub proof fn Branch.is_between_cases(self, combination: [Bool]) {
   @best.model.effect_grows(@best.broken, combination)
   @best.model.effect_grows(combination, @worst.broken)
 }
+
+spec fn stay_right(model: Model, before: [Chance], after: [Chance]) -> Bool {
+  every combination: List<Bool> {
+    if are_chances_right(before, model.effect(combination)) {
+      are_chances_right(after, model.effect(combination))
+    }
+  }
+}
+
+proof fn need_stays_up(model: Model, id: PieceId, need: PieceId) {
+  require id < model.pieces.size, model.pieces[id].spares() == 0, model.pieces[id].needs.has(need)
+  claim every combination: List<Bool> {
+    if combination.size == model.pieces.size and model.stops(combination, need) {
+      model.stops(combination, id)
+    }
+  } by {
+    model.effect_is_settled(combination)
+    prove count_down(model.pieces[id].needs, model.effect(combination)) > 0
+  }
+}
