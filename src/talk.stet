@@ -16,6 +16,11 @@ pub const options: listener.Options = listener.Options {
   request_read_timeout: 1m,
   shutdown_timeout: 4s,
   files_per_connection: 0,
+
+  // On the largest and densest model, a search holds about 12 MB, and testing the repair of each of
+  // 5,000 components takes about six seconds.
+  memory_per_connection: session.max_searches * (12 << 20),
+  limits: tasks.Limits { cpu: :per_slice(1m) },
 }
 
 pub fn handle_connection(edit connection: listener.Connection) {

@@ -1,28 +1,152 @@
 #!/usr/bin/env python3
 """Checks the built server for what a simulation can't show: real sockets, time and size."""
+import itertools
 import os
 import socket
+import string
 import subprocess
+import time
+from concurrent.futures import ThreadPoolExecutor
 
 PORT = int(os.environ["PORT"])
+MAX_PIECES = 10_000
+MAX_UPLOAD_BYTES = 1 << 20
+MAX_SEARCHES = 8
+MAX_MODELS = 1_000
 
 
 class Client:
     def __init__(self):
-        self.socket = socket.create_connection(("127.0.0.1", PORT), timeout=60)
+        self.socket = socket.create_connection(("127.0.0.1", PORT), timeout=120)
         self.reader = self.socket.makefile("r")
 
     def send(self, request):
         self.socket.sendall(f"{request}\n".encode())
 
-    def line(self):
-        line = self.reader.readline()
-        assert line, "the server closed the connection"
-        return line.rstrip("\n")
+    def line(self, skipping=()):
+        for line in self.reader:
+            if not line.startswith(skipping):
+                return line.rstrip("\n")
+        raise EOFError("the server closed the connection")
 
     def ask(self, request):
         self.send(request)
-        return self.line()
+        return self.line(skipping=("found", "finished"))
+
+    def upload(self, name, lines):
+        reply = self.ask("\n".join([f"upload {name}", *lines, "end"]))
+        assert reply == f"saved {len(lines)}", reply
+
+    def read_to_end(self):
+        """Returns the combinations that arrive until a search ends, and its last line."""
+        found = []
+        while (line := self.line(skipping="finished")).startswith("found"):
+            found.append(line.split()[2:])
+        return found, line
+
+
+def short_names(count):
+    triples = itertools.product(string.ascii_uppercase, repeat=3)
+    return ["".join(letters) for letters in itertools.islice(triples, count)]
+
+
+def group(name, amount, members):
+    return [f"component {member}" for member in members] + [
+        f"service {name} needs {amount} of {' '.join(members)}"
+    ]
+
+
+# Any 51 of these hosts stop the service, so a search never runs out of combinations.
+ENDLESS = group("s", 50, short_names(100))
+
+
+def check_time_limit():
+    client = Client()
+    client.upload("endless", ENDLESS)
+    start = time.monotonic()
+    assert client.ask("search endless s seconds 1") == "started 1"
+    found, ending = client.read_to_end()
+    assert 1 <= time.monotonic() - start < 5
+    assert ending == "ended 1 timed_out finished 50", ending
+    assert {len(members) for members in found} == {51}
+
+
+def check_half_close():
+    client = Client()
+    assert client.ask("search endless s") == "started 1"
+    assert client.line() == "finished 1 50"
+    client.socket.shutdown(socket.SHUT_WR)
+    assert client.read_to_end()[1] == "ended 1 closing finished 50"
+
+
+def slowest_answer_during_searches(_):
+    client = Client()
+    for number in range(1, MAX_SEARCHES + 1):
+        assert client.ask("search endless s seconds 600") == f"started {number}"
+    assert client.ask("search endless s") == "error too_many_searches"
+
+    slowest = 0
+    for _ in range(20):
+        start = time.monotonic()
+        assert client.ask("check endless s AAA") == "up"
+        slowest = max(slowest, time.monotonic() - start)
+
+    heard_from = set()
+    while len(heard_from) < MAX_SEARCHES:
+        heard_from.add(client.line(skipping="finished").split()[1])
+
+    for number in range(1, MAX_SEARCHES + 1):
+        assert client.ask(f"cancel {number}") == f"canceling {number}"
+        assert client.read_to_end()[1] == f"ended {number} canceled finished 50"
+    return slowest
+
+
+def check_questions_during_many_searches():
+    with ThreadPoolExecutor(8) as pool:
+        slowest = max(pool.map(slowest_answer_during_searches, range(8)))
+    print(f"the slowest answer took {slowest * 1000:.0f} ms")
+    assert slowest < 2
+
+
+def check_widest_model():
+    client, components = Client(), short_names(MAX_PIECES - 1)
+    client.upload("wide", group("s", "all", components))
+    assert client.ask("search wide s") == "started 1"
+    found, ending = client.read_to_end()
+    assert sorted(found) == [[name] for name in components]
+    assert ending == "ended 1 complete"
+
+
+def check_densest_model():
+    """Each of thousands of repairs brings back thousands of pieces, which is the most work."""
+    names = short_names(MAX_PIECES - 1)
+    copies, chain = names[:5000], ["base", *names[5000:]]
+    lines = group("base", "any", copies)
+    for at in range(1, len(chain)):
+        lines.append(f"service {chain[at]} needs all of {' '.join(chain[max(at - 41, 0):at])}")
+    assert 0.98 * MAX_UPLOAD_BYTES < sum(len(line) + 1 for line in lines) <= MAX_UPLOAD_BYTES
+
+    # The upload is written whole, while the lines of a search pile up unread.
+    client = Client()
+    assert client.ask("search endless s") == "started 1"
+    assert client.line() == "finished 1 50"
+    client.upload("dense", lines)
+    assert client.ask("cancel 1") == "canceling 1"
+    assert client.read_to_end()[1] == "ended 1 canceled finished 50"
+
+    assert client.ask(f"check dense {chain[-1]} {' '.join(copies)}") == f"down {' '.join(copies)}"
+    assert client.ask(f"search dense {chain[-1]} seconds 1") == "started 2"
+    found, ending = client.read_to_end()
+    assert found == [] and int(ending.removeprefix("ended 2 timed_out finished ")) < len(copies)
+
+
+def check_most_models():
+    count = int(Client().ask("models").split()[1])
+    client = Client()
+    for number in range(count, MAX_MODELS):
+        client.upload(f"model-{number}", ["component s"])
+    assert client.ask("upload extra\ncomponent s\nend") == "error too_many_models"
+    client.upload("wide", ["component s"])
 
 
 def main():
@@ -30,7 +154,17 @@ def main():
     with subprocess.Popen(command, stdout=subprocess.PIPE) as server:
         try:
             assert server.stdout.readline().startswith(b"listening")
-            assert Client().ask("models") == "ok 0"
+            for check in [
+                check_time_limit,
+                check_half_close,
+                check_questions_during_many_searches,
+                check_widest_model,
+                check_densest_model,
+                check_most_models,
+            ]:
+                start = time.monotonic()
+                check()
+                print(f"{check.__name__}: {time.monotonic() - start:.1f} s", flush=True)
             server.terminate()
             assert server.wait(10) == 0
         finally:
