@@ -108,7 +108,10 @@ fn send_search_lines(edit connection: listener.Connection) {
 
 // A client may write a whole upload before it reads again, so this reads while it waits to write.
 fn send(edit connection: listener.Connection, text: Str) {
-  connection.send_while_reading(text, 2 * max_request_size)
+  connection.send_while_reading(text, 2 * max_request_size) catch _ {
+    // Some combinations may have been lost, so no later line may say that their size is finished.
+    fail listener.EndReason.aborted
+  }
 }
 
 pub fn send_goodbye(socket: net.Conn, reason: listener.EndReason) {

@@ -72,11 +72,17 @@ def check_time_limit():
 
 
 def check_half_close():
-    client = Client()
-    assert client.ask("search endless s") == "started 1"
-    assert client.line() == "finished 1 50"
-    client.socket.shutdown(socket.SHUT_WR)
-    assert client.read_to_end()[1] == "ended 1 closing finished 50"
+    # After the longer pause, the server is waiting to write.
+    for pause in [0, 2]:
+        client = Client()
+        assert client.ask("search endless s") == "started 1"
+        assert client.line() == "finished 1 50"
+        time.sleep(pause)
+        client.socket.shutdown(socket.SHUT_WR)
+        time.sleep(0.1)
+        found, ending = client.read_to_end()
+        assert ending == "ended 1 closing finished 50"
+        assert all(len(members) == 51 for members in found)
 
 
 def slowest_answer_during_searches(_):
