@@ -3,6 +3,7 @@ import tasks
 import server/scenarios {
   checkpoint, close, power_loss, send_sigterm, set_disk_fault, start, wait, write_bytes,
 }
+import ./sketch { Sketch }
 
 with scenarios
 
@@ -187,6 +188,37 @@ test "a search stops at the size that was asked for" {
     expect send("ann", "search shop reads size 1")
       == "started 2\nfinished 2 1\nended 2 size_limit finished 1"
     expect send("ann", "search shop deletes") == "error no_such_piece deletes"
+  })
+}
+
+test "a search that skips past the size that was asked for still stops there" {
+  with_server(() => {
+    source = "component a\ncomponent b\ncomponent c\ncomponent d\nservice s needs any of a b c d"
+    expect upload("ann", "four", source) == "saved 5"
+    expect send("ann", "search four s size 2")
+      == "started 1\nfinished 1 2\nended 1 size_limit finished 2"
+  })
+}
+
+test "the stream of a random model has just the plain account's combinations" {
+  with_server(() => {
+    for id in 1..=100 {
+      plain = Sketch(u64(id))
+      expected = plain.combinations().map(members => "found {id} {members.join(" ")}")
+      expect upload("ann", "random", plain.source()) == "saved {plain.parts.size}"
+
+      lines = send("ann", "search random {plain.service()}").lines()
+      expect lines.last() == "ended {id} complete"
+      found = lines.filter(line => line.starts_with("found")).map(line => copy line)
+      expect found.sorted() == expected.sorted()
+
+      var finished_size = 0
+      for line in lines {
+        words = line.words().list()
+        if words[0] == "finished" { finished_size = words[2].to_int() else panic("not a size") }
+        if words[0] == "found" { expect words[2..].size == finished_size + 1 }
+      }
+    }
   })
 }
 

@@ -70,3 +70,13 @@ expect parse("component a\nservice s needs 2 of a a") fails :repeated_need(2, "a
 expect parse("component a\ncomponent a") fails :repeated_piece(2, "a")
 expect parse("component a\nservice s needs any of a b") fails :unknown_need(2, "b")
 expect parse("# nothing\n") fails :empty
+
+type Word = component | service | needs | all | any | of | a | b | c
+
+test "any jumble of words is refused, or read as one piece for each line" (
+  lines: List<List<Word>>,
+) {
+  source = lines.map(words => words.map(word => copy word.name).join(" ")).join("\n")
+  model = parse(source) catch _ { return }
+  expect model.pieces.size == lines.count(words => not words.is_empty())
+}
