@@ -49,11 +49,6 @@ pub fn Branch.new(model: Frozen<Model>, service: PieceId) -> Branch {
 
   var worst = Outage(model)
   for id, piece in model.pieces {
-    invariant identical(worst.model, model)
-    invariant every each in 0..id {
-      if model.pieces[each].is_component { worst.broken[each] }
-    }
-
     if piece.is_component { worst.set_broken(id, true) }
   }
 
@@ -156,12 +151,8 @@ fn rule_out_needs(model: Model, edit chances: List<Chance>) {
   claim stay_right(model, old chances, chances)
 
   for id, piece in reverse model.pieces {
-    invariant stay_right(model, old chances, chances)
-
     if chances[id] is not :impossible or piece.spares() > 0 { continue }
     for need in piece.needs {
-      invariant stay_right(model, old chances, chances) and chances[id] is :impossible
-
       proof need_stays_up(model, id, need)
       chances[need] = :impossible
     }

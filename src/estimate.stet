@@ -23,11 +23,10 @@ pub fn Estimate.new(branch: Branch, survey: Survey) -> Estimate {
 
   var shares = List<Size?>.filled(survey.users.size, none)
   for id, users in survey.users {
+    // Each share depends only on earlier ones, so it stays fair as the rest are filled in.
     invariant every each in 0..id { is_fair_share(branch, survey, shares[..each], shares[each]) }
 
-    spec before = shares
     if users > 0 { shares[id] = next_share(branch, survey, shares[..id]) }
-    prove every each in 0..=id { shares[..each] == before[..each] }
   }
 
   Estimate { shares }

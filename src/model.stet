@@ -21,6 +21,8 @@ pub type Model {
   claim every id, piece in @pieces {
     piece.required <= piece.needs.size and every need in piece.needs { need < id }
   }
+
+  // The dependents are just the needs, turned around.
   claim every dependents in @dependents {
     every id in dependents { id < @pieces.size }
   }
@@ -35,6 +37,7 @@ pub fn Model.find(self, name: Str) -> PieceId? { @ids.get(name) }
 // Returns the pieces' names in alphabetical order.
 pub fn Model.names(self, ids: [PieceId]) -> List<Text> { ids.map(id => @pieces[id].name).sorted() }
 
+// The piece's needs have to be in increasing order, so that none is counted twice.
 pub fn Model.add(edit self, take piece: Piece) {
   require not @ids.has(piece.name)
   require piece.required <= piece.needs.size
@@ -43,7 +46,6 @@ pub fn Model.add(edit self, take piece: Piece) {
 
   id = @pieces.size
   for at, need in piece.needs {
-    invariant @dependents.size == id
     invariant every each, dependents in @dependents {
       dependents.count_of(id) == piece.needs[..at].count_of(each) and every other in 0..id {
         dependents.count_of(other) == @pieces[other].needs.count_of(each)

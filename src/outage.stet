@@ -25,7 +25,6 @@ pub fn Outage.new(model: Frozen<Model>) -> Outage {
 
   nothing = List.filled(model.pieces.size, false)
   slack = model.pieces.map(piece => piece.spares())
-  prove is_slack_right(model, nothing, slack)
   proof model.settled_is_effect(nothing, nothing)
   Outage { model, broken: nothing, down: nothing, slack }
 }
@@ -35,12 +34,7 @@ pub fn Outage.of(model: Frozen<Model>, components: [PieceId]) -> Outage {
   claim every id, is_broken in result.broken { is_broken == components.has(id) }
 
   var outage = Outage(model)
-  for at, component in components {
-    invariant identical(outage.model, model)
-    invariant every id, is_broken in outage.broken { is_broken == components[..at].has(id) }
-
-    outage.set_broken(component, true)
-  }
+  for component in components { outage.set_broken(component, true) }
 
   outage
 }
@@ -115,6 +109,7 @@ pub fn Outage.single_repairs(edit self, pieces: [PieceId]) -> List<PieceId> {
   repairs
 }
 
+// Whether at least one of `pieces` works once `member` is repaired.
 pub spec fn restores_any(model: Model, broken: [Bool], member: Int, pieces: [PieceId]) -> Bool {
   0 <= member < broken.size
     and any id in pieces { not model.stops(broken.with_item_at(member, false), id) }

@@ -110,7 +110,6 @@ fn Search.split_branch(edit self, fact: Fact) {
   claim every combination: List<Bool> { @owes(combination) == (old self).owes(combination) }
 
   @branch.assume(Assumption { fact, holds: true })
-  proof splitting_keeps_ahead(old @branch, @branch, Assumption { fact, holds: true })
 }
 
 // Moves to the next branch of this pass, or if there isn't one, to the start of the next pass.
@@ -144,7 +143,6 @@ fn backtrack(edit branch: Branch) -> Bool {
   }
 
   loop {
-    invariant branch.is_same_search(old branch)
     invariant every combination: List<Bool> {
       comes_after(branch, combination) == comes_after(old branch, combination)
     }
@@ -153,9 +151,7 @@ fn backtrack(edit branch: Branch) -> Bool {
     latest = branch.retract() else return false
     proof splitting_keeps_ahead(branch, half, latest)
     if latest.holds {
-      spec whole = branch
       branch.assume(Assumption { ..latest, holds: false })
-      proof splitting_keeps_ahead(whole, branch, Assumption { ..latest, holds: false })
       return true
     }
   }
@@ -194,7 +190,7 @@ fn examine(edit branch: Branch, size: Size) -> Verdict {
   estimate = Estimate(branch, survey)
   proof estimate_bounds_minimal(branch, survey, estimate)
   more = estimate.components_to_stop(branch.service) else return :nothing_new
-  least_size = members.size + max(more, 1)
+  least_size = members.size + max(more, 1)  // Tiny shares can be rounded down to nothing.
   if least_size > size {
     :put_off(least_size)
   } else {

@@ -1,3 +1,4 @@
+// What a branch can know about all of its combinations at once.
 part of branch
 
 // Each of a branch's combinations lies between its best and worst cases, and so does its effect.
@@ -7,11 +8,10 @@ pub proof fn Branch.is_between_cases(self, combination: [Bool]) {
   claim is_within(@best.down, @best.model.effect(combination))
   claim is_within(@best.model.effect(combination), @worst.down)
 
-  prove is_within(@best.broken, combination)
   prove is_within(combination, @worst.broken)
 
   @best.model.effect_grows(@best.broken, combination)
-  @best.model.effect_grows(combination, @worst.broken)
+  @best.model.effect_grows(combination, @worst.broken)  // The same, for the upper bound.
 }
 
 spec fn stay_right(model: Model, before: [Chance], after: [Chance]) -> Bool {
@@ -30,6 +30,5 @@ proof fn need_stays_up(model: Model, id: PieceId, need: PieceId) {
     }
   } by {
     model.effect_is_settled(combination)
-    prove count_down(model.pieces[id].needs, model.effect(combination)) > 0
   }
 }

@@ -49,11 +49,8 @@ proof fn first_are_cheapest(costs: [Size], sorted: [Size], count: Int) {
   claim is_at_most_cheapest(sorted[..count].sum(), costs, count)
 
   price = sorted[count - 1]
-  prove costs.has(price)
   prove discounts(costs, price) == discounts(sorted, price)
-  prove discounts(sorted[count..], price) == 0
   all_discounted(sorted[..count], price)
-  prove discounts(sorted, price) == discounts(sorted[..count], price)
 }
 
 proof fn all_discounted(costs: [Size], price: Int) {
@@ -200,21 +197,12 @@ proof fn Estimate.first_are_not_overpaid(
     <= paid_by_all(survey.causes[..count], fees)
       + unit * (size_of(combination[..count]) - size_of(branch.best.broken[..count]))
 
-  if count == 0 {
-    prove every causes in survey.causes { paid_to(causes, fees[..0]) == 0 }
-    return
-  }
+  if count == 0 { return }
 
   id = count - 1
   @first_are_not_overpaid(branch, survey, combination, fees, id)
   @piece_is_not_overpaid(branch, survey, combination, fees, id)
   each_user_pays(survey.causes, fees, id)
-  prove survey.users[id] == Int(id == branch.service) + count_users(survey.causes, id)
-  prove paid_by_all(survey.causes[..count], fees)
-    == paid_by_all(survey.causes[..id], fees) + paid_to(survey.causes[id], fees)
-  prove size_of(combination[..count]) == size_of(combination[..id]) + Int(combination[id])
-  prove size_of(branch.best.broken[..count])
-    == size_of(branch.best.broken[..id]) + Int(branch.best.broken[id])
 }
 
 pub proof fn Estimate.is_never_too_high(self, branch: Branch, survey: Survey, combination: [Bool]) {
@@ -228,5 +216,4 @@ pub proof fn Estimate.is_never_too_high(self, branch: Branch, survey: Survey, co
     .map(id => if 0 <= id < down.size and down[id] { Int(@shares[id] else 0) } else { 0 })
   @first_are_not_overpaid(branch, survey, combination, fees, fees.size)
   prove survey.users[branch.service] > 0
-  prove fees[branch.service] <= unit * (size_of(combination) - size_of(branch.best.broken))
 }

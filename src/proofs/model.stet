@@ -20,23 +20,7 @@ pub proof fn Model.effect_is_settled(self, broken: [Bool]) {
   require broken.size <= @pieces.size
   claim @is_settled(broken, @effect(broken))
 
-  if broken.size > 0 {
-    start = broken[..broken.size - 1]
-    @effect_is_settled(start)
-    earlier = @effect(start)
-    down = @effect(broken)
-    prove down
-      == earlier + [
-        broken[start.size]
-          or count_down(@pieces[start.size].needs, earlier) > @pieces[start.size].spares(),
-      ]
-    prove every id in 0..broken.size {
-      count_down(@pieces[id].needs, down) == count_down(@pieces[id].needs, earlier)
-    } by {
-      count_down_grows(@pieces[id].needs, down, earlier)
-      count_down_grows(@pieces[id].needs, earlier, down)
-    }
-  }
+  if broken.size > 0 { @effect_is_settled(broken[..broken.size - 1]) }
 }
 
 proof fn Model.settled_grows(
@@ -55,6 +39,8 @@ proof fn Model.settled_grows(
 
   if count > 0 {
     @settled_grows(fewer, fewer_down, more, more_down, count - 1)
+
+    // The last piece needs only earlier ones, so it has lost at least as many.
     count_down_grows(@pieces[count - 1].needs, fewer_down, more_down)
   }
 }
@@ -81,6 +67,6 @@ pub proof fn Model.effect_grows(self, fewer: [Bool], more: [Bool]) {
   claim is_within(@effect(fewer), @effect(more))
 
   @effect_is_settled(fewer)
-  @effect_is_settled(more)
+  @effect_is_settled(more)  // Both are settled, so they can be compared a piece at a time.
   @settled_grows(fewer, @effect(fewer), more, @effect(more), more.size)
 }

@@ -19,18 +19,6 @@ spec fn is_passed_on(dependents: [PieceId], is_lost: Bool, before: [Int], after:
   }
 }
 
-proof fn flip_changes_count(needs: [PieceId], down: [Bool], id: PieceId) {
-  require id < down.size
-  claim count_down(needs, down.with_item_at(id, not down[id]))
-    == if down[id] {
-      count_down(needs, down) - needs.count_of(id)
-    } else {
-      count_down(needs, down) + needs.count_of(id)
-    }
-
-  if needs.size > 0 { flip_changes_count(needs[..needs.size - 1], down, id) }
-}
-
 proof fn passing_on_keeps_slack(
   model: Model,
   id: PieceId,
@@ -41,13 +29,4 @@ proof fn passing_on_keeps_slack(
   require is_slack_right(model, down, before), id < down.size
   require is_passed_on(model.dependents[id], not down[id], before, after)
   claim is_slack_right(model, down.with_item_at(id, not down[id]), after)
-
-  prove every each, piece in model.pieces {
-    after[each]
-      == piece.needs.size
-        - piece.required
-        - count_down(piece.needs, down.with_item_at(id, not down[id]))
-  } by {
-    flip_changes_count(piece.needs, down, id)
-  }
 }

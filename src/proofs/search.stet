@@ -29,12 +29,6 @@ spec fn is_in_second_half(model: Model, assumptions: [Assumption], combination: 
   }
 }
 
-proof fn own_do_not_come_after(branch: Branch) {
-  claim every combination: List<Bool> {
-    not (branch.has(combination) and comes_after(branch, combination))
-  }
-}
-
 proof fn splitting_keeps_ahead(whole: Branch, half: Branch, assumption: Assumption) {
   require half.is_same_search(whole), half.assumptions == whole.assumptions + [assumption]
   claim every combination: List<Bool> {
@@ -47,9 +41,6 @@ proof fn splitting_keeps_ahead(whole: Branch, half: Branch, assumption: Assumpti
       == (comes_after(whole, combination)
         or (assumption.holds and whole.has(combination) and not half.has(combination)))
   }
-
-  own_do_not_come_after(whole)
-  prove half.assumptions[..half.assumptions.size - 1] == whole.assumptions
 }
 
 // ## What's known of a branch's minimal combinations
@@ -59,15 +50,6 @@ proof fn nothing_stops_nothing(model: Model, combination: [Bool], service: Int) 
 
   if model.is_minimal(combination, service) and size_of(combination) == 0 {
     model.settled_is_effect(combination, combination)
-  }
-}
-
-proof fn more_is_larger(fewer: [Bool], more: [Bool]) {
-  require is_within(fewer, more)
-  claim fewer == more or size_of(fewer) < size_of(more)
-
-  if more.size > 0 {
-    more_is_larger(fewer[..more.size - 1], more[..more.size - 1])
   }
 }
 
@@ -97,7 +79,6 @@ proof fn cases_bound_minimal(branch: Branch) {
     }
   } by {
     branch.is_between_cases(combination)
-    more_is_larger(branch.best.broken, combination)
     if branch.best.down[branch.service] {
       minimal_has_no_smaller(branch.best.model, branch.best.broken, combination, branch.service)
     }

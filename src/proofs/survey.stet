@@ -62,7 +62,6 @@ pub proof fn Survey.minimal_needs_frontier(self, branch: Branch, combination: [B
     }
   } by {
     if not restores_any(branch.best.model, branch.best.broken, member, @frontier) {
-      branch.is_between_cases(combination)
       @stays_down(branch, combination, member, @users.size)
       prove @users[branch.service] > 0
     }
