@@ -17,9 +17,11 @@ pub const options: listener.Options = listener.Options {
   shutdown_timeout: 4s,
   files_per_connection: 0,
 
-  // On the largest and densest model, a search holds about 12 MB, and testing the repair of each of
-  // 5,000 components takes about six seconds.
-  memory_per_connection: session.max_searches * (12 << 20),
+  // This is one search of the largest model. Allowing for eight would let a small machine take only
+  // a client or two.
+  memory_per_connection: 12 << 20,
+
+  // On the densest model, testing the repair of each of 5,000 components takes about six seconds.
   limits: tasks.Limits { cpu: :per_slice(1m) },
 }
 
