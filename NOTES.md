@@ -13,3 +13,12 @@
 5. When a search says that it finished a size, I've been sent every combination of that size and below. However it's interrupted, it claims nothing about larger ones.
 6. My quick questions and cancels are answered while searches continue.
 7. A model that the server said it saved is still there after a crash, and a search never mixes two versions of one.
+
+## Other rules
+- A component that's named twice in a `check` counts once.
+- The names on a line are in ASCII order. Combinations of one size come in no promised order.
+- A search's id belongs to its connection, and counts from 1. Canceling one that has ended is `error no_such_search`.
+- A search pauses for a client that isn't reading, and its time keeps running. A client that reads nothing for a minute while output is waiting is disconnected.
+- A connection that's reset, as when the server runs out of memory, gets no `ended` line. The last `finished` line still holds.
+- A connection's requests are answered one at a time, so a slow `check` delays what's behind it. One that names thousands of components in the densest model takes seconds.
+- Blank lines between requests are ignored. A line that doesn't begin with a command closes the connection, and so does a line or an upload of over 1 MiB, or 70 minutes without a request.

@@ -1,6 +1,97 @@
 # Smallest Ways to Fail
 
-A TCP server that streams the smallest combinations of broken components that would take a service down.
+A TCP server that streams the smallest combinations of broken components that would take a service down. Upload a model of what needs what, and it shows which of your backups share a weakness.
 
     stet build
     tmp/main --port 7000 --data data
+
+It listens on 127.0.0.1, has no sign-in, and keeps its models in the `--data` folder. The protocol is lines of words, so `nc` will do as a client, and so will bash:
+
+```bash
+exec 3<>/dev/tcp/127.0.0.1/7000
+cat >&3 <<'REQUESTS'
+upload shop
+component feed-a
+component feed-b
+component rack-1 needs any of feed-a feed-b
+component rack-2 needs any of feed-a feed-b
+component db-1 needs rack-1
+component db-2 needs rack-1
+component db-3 needs rack-2
+service writes needs 2 of db-1 db-2 db-3
+end
+check shop writes db-1 rack-2 feed-a
+search shop writes
+REQUESTS
+sed '/^ended/q' <&3
+```
+```text
+saved 8
+down db-1 rack-2
+started 1
+found 1 rack-1
+finished 1 1
+found 1 feed-a feed-b
+found 1 db-1 db-2
+found 1 db-1 db-3
+found 1 db-1 rack-2
+found 1 db-2 db-3
+found 1 db-2 rack-2
+ended 1 complete
+```
+There are three copies of the database, but losing one rack stops writes.
+
+## Models
+A model has a line for each piece, in any order and with no cycles. `#` begins a comment.
+
+    component NAME [NEEDS]    can break, and is also down if its needs aren't met
+    service NAME NEEDS        can't break, and is down only if its needs aren't met
+
+NEEDS is `needs all of A B C`, `needs any of A B C`, `needs 2 of A B C` (at least two have to work), or just `needs A`. The name of a piece or a model is up to 64 ASCII letters, digits and characters from `-_.:/`.
+
+## Requests
+Each request gets one reply, in order. SERVICE may be any piece of the model.
+
+| Request | Reply |
+|-|-|
+| `upload MODEL`, the model's lines, and `end` | `saved PIECES`, once it's on disk. It replaces a model of that name. |
+| `models` | `ok N`, and N lines with a name on each |
+| `show MODEL` | `ok N`, and the model's N lines |
+| `delete MODEL` | `deleted` |
+| `check MODEL SERVICE [COMPONENT...]` | With those components broken, `up` or `down`. After `down` comes each one whose repair alone would bring the service back. |
+| `search MODEL SERVICE [seconds N] [size N]` | `started ID`. It runs for 60 seconds unless you give a time, and `size` is the largest combination to look for. |
+| `cancel ID` | `canceling ID` |
+
+A refusal is `error CODE`, sometimes with details. The codes are `usage`, `bad_model`, `no_such_model`, `no_such_piece`, `no_such_search`, `not_a_component`, `too_many_models`, `too_many_searches`, `interrupted`, `not_saved` and `maybe_saved`. When the server closes a connection in good order, it says `bye` and one of `unknown_command`, `too_long`, `idle`, `full` or `shutdown`.
+
+## Searches
+A search's lines arrive between replies, so you can go on sending requests, and start more searches.
+
+| Line | Meaning |
+|-|-|
+| `found ID COMPONENT...` | These stop the service, and repairing any one of them brings it back. Smaller combinations come first. |
+| `finished ID N` | Every combination of N or fewer has been sent. N may skip sizes that have none. |
+| `ended ID complete` | Every combination of any size has been sent. |
+| `ended ID REASON finished N` | Every combination of N or fewer has been sent, and there may be larger ones that weren't. REASON is `canceled`, `timed_out`, `size_limit` or `closing`. |
+
+`ended` is always a search's last line. Searches end with their connection, even if you close only its sending side.
+
+A model may have 10,000 pieces and 1 MiB of text, and the server holds 1,000 models. A connection may run 8 searches at once, each for up to an hour. A search of 200 replicated services on 100 shared hosts finds its 5,000 combinations in well under a second. But the problem is exponential, and many models will finish only their smaller sizes.
+
+## What's proved
+These hold for every model, once it has been read:
+- Each combination that a search finds stops the service, and repairing any one of its members brings the service back. It lists each member once, however many pieces share it.
+- A search finds smaller combinations first, and none twice.
+- When a search counts a size as finished, it has found every such combination of that size and below. When it's complete, it has found them all.
+- The code that answers `check` finds just the pieces that are down, and just the single repairs that work.
+
+The rest is only tested:
+- Reading a model's text, looking up names, and turning results into lines. Random models are compared with a plain version that tries every outage.
+- That those lines reach the client before the `finished` or `ended` line that counts them, through cancels, time limits, slow readers and shutdowns.
+- That a search makes progress, ends and doesn't panic.
+- That questions are answered during searches, that a search keeps its version of a model, and that saved models survive crashes.
+
+## The code
+- **model** says what a model means, **model_text** reads one, and **outage** works out what's down.
+- **search** walks a tree of assumptions, once for each size. In each **branch**, a **survey** finds what still matters, an **estimate** bounds the size, and **choice** picks what to assume next. Their lemmas are in src/proofs.
+- **talk** serves a connection, with **protocol**, **commands** and the saved **catalog**. A **session** holds its searches, and **worker** runs them on helper threads.
