@@ -83,10 +83,10 @@ These hold for every model, once it has been read:
 - Each combination that a search finds stops the service, and repairing any one of its members brings the service back. It lists each member once, however many pieces share it.
 - A search finds smaller combinations first, and none twice.
 - When a search counts a size as finished, it has found every such combination of that size and below. When it's complete, it has found them all.
-- The code that answers `check` finds just the pieces that are down, and just the single repairs that work.
+- Given the broken components of a `check`, the pieces worked out to be down and the single repairs are exactly right.
 
 The rest is only tested:
-- Reading a model's text, looking up names, and turning results into lines. Random models are compared with a plain version that tries every outage.
+- Reading a model's text, looking up names, and turning those results into replies and lines. Random models are compared with a plain version that tries every outage.
 - That those lines reach the client before the `finished` or `ended` line that counts them, through cancels, time limits, slow readers and shutdowns.
 - That a search makes progress, ends and doesn't panic.
 - That questions are answered during searches, that a search keeps its version of a model, and that saved models survive crashes.
