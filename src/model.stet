@@ -30,12 +30,25 @@ pub type Model {
     every id, piece in @pieces { dependents.count_of(id) == piece.needs.count_of(need) }
   }
 
+  // The ids are just the names, turned around, so no two pieces have the same name.
+  claim every id, piece in @pieces { @ids.get(piece.name) == id }
+  claim every name, id in @ids { id < @pieces.size and @pieces[id].name == name }
+
 pub fn Model.new() -> Model { Model {} }
 
-pub fn Model.find(self, name: Str) -> PieceId? { @ids.get(name) }
+pub fn Model.find(self, name: Str) -> PieceId? {
+  claim if result is some(id) { id < @pieces.size }
+  claim every id, piece in @pieces { (result == id) == (piece.name == name) }
+
+  @ids.get(name)
+}
 
 // Returns the pieces' names in alphabetical order.
-pub fn Model.names(self, ids: [PieceId]) -> List<Text> { ids.map(id => @pieces[id].name).sorted() }
+pub fn Model.names(self, ids: [PieceId]) -> List<Text> {
+  claim is_permutation(result, ids.map(id => @pieces[id].name)) and result.is_sorted()
+
+  ids.map(id => @pieces[id].name).sorted()
+}
 
 // The piece's needs have to be in increasing order, so that none is counted twice.
 pub fn Model.add(edit self, take piece: Piece) {
@@ -43,6 +56,7 @@ pub fn Model.add(edit self, take piece: Piece) {
   require piece.required <= piece.needs.size
   require piece.needs.all(need => need < @pieces.size)
   require every at in 1..piece.needs.size { piece.needs[at - 1] < piece.needs[at] }
+  claim @pieces == old @pieces + [old piece]
 
   id = @pieces.size
   for at, need in piece.needs {
