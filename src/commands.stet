@@ -36,12 +36,34 @@ pub fn check(target: Target, broken: [Text]) -> Text {
 }
 
 fn describe_outage(model: Frozen<Model>, service_name: Str, broken: [Text]) -> Text {
+  spec combination = model.combination_of(broken)
+
+  // It answers unless a name is unknown, or what's said to be broken isn't a component.
+  claim succeeds
+    == (model.find(service_name) is not none and every name in broken {
+      model.find(name) is some(id) and model.pieces[id].is_component
+    })
+
+  // The reply is what the model says of that outage, with just the repairs that would end it.
+  claim if succeeds and model.find(service_name) is some(service) {
+    if model.stops(combination, service) {
+      any repairs: List<PieceId> {
+        model.lists_repairs(repairs, combination, service)
+          and result == protocol.down_line(model.names(repairs))
+      }
+    } else {
+      result == "up\n"
+    }
+  }
+
   service = find_piece(model, service_name)
   var outage = Outage.of(model, broken.map(name => find_component(model, name)))
+  prove outage.broken == combination
   if not outage.down[service] { return "up\n" }
 
   repairs = outage.single_repairs([service])
-  "down{model.names(repairs).map(name => " {name}").join("")}\n"
+  prove model.lists_repairs(repairs, combination, service)
+  protocol.down_line(model.names(repairs))
 }
 
 // The search keeps the model as it is now, even if that's later replaced or deleted.

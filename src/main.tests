@@ -1,4 +1,5 @@
 // These tests run the real main on a simulated network, disk and clock.
+import random
 import tasks
 import server/scenarios {
   checkpoint, close, power_loss, send_sigterm, set_disk_fault, start, wait, write_bytes,
@@ -158,6 +159,26 @@ test "a check refuses a name that it can't use, and doesn't answer without it" {
     expect send("ann", "check shop writes rack1") == "error no_such_piece rack1"
     expect send("ann", "check shop writes reads") == "error not_a_component reads"
     expect send("ann", "check shop") == "error usage check MODEL SERVICE [COMPONENT...]"
+  })
+}
+
+test "a check of any piece, with names in any order or repeated, gets the plain account's reply" (
+  seed: u64,
+) {
+  plain = Sketch(seed)
+  components = plain.outages().last() else panic("there's always an outage")
+  with_server(() => {
+    var rng = random.new(seed)
+    expect upload("ann", "random", plain.source()) == "saved {plain.parts.size}"
+    for service in 0..plain.parts.size {
+      var broken = List<Int>()
+      for _ in 0..rng.below(8) { broken.push(components[rng.below(components.size)]) }
+      if rng.below(4) == 0 { broken.push(rng.below(plain.parts.size + 2)) }
+      rng.shuffle(edit broken)
+
+      request = "check random p{service} {broken.map(i => "p{i}").join(" ")}"
+      expect send("ann", request) == plain.reply(service, broken)
+    }
   })
 }
 

@@ -80,6 +80,10 @@ pub fn Model.add(edit self, take piece: Piece) {
 
 pub spec fn size_of(combination: [Bool]) -> Int { combination.count(is_broken => is_broken) }
 
+pub spec fn Model.combination_of(self, names: [Text]) -> [Bool] {
+  @pieces.map(piece => names.has(piece.name))
+}
+
 // Whether a list names just the members of a combination, and each of them once.
 pub spec fn lists_members(members: [PieceId], combination: [Bool]) -> Bool {
   members.size == size_of(combination)
@@ -125,4 +129,17 @@ pub spec fn Model.is_minimal(self, combination: [Bool], service: Int) -> Bool {
     and every id in 0..combination.size {
       if combination[id] { not @stops(combination.with_item_at(id, false), service) }
     }
+}
+
+// Whether a list names just the members whose repair alone brings the service back, and each once.
+pub spec fn Model.lists_repairs(
+  self,
+  repairs: [PieceId],
+  combination: [Bool],
+  service: Int,
+) -> Bool {
+  (every id in repairs { id < combination.size }) and every id, is_broken in combination {
+    repairs.count_of(id)
+      == Int(is_broken and not @stops(combination.with_item_at(id, false), service))
+  }
 }

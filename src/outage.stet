@@ -78,6 +78,7 @@ pub fn Outage.set_broken(edit self, component: PieceId, is_broken: Bool) {
 // Returns the broken components, in the model's order.
 pub fn Outage.members(self) -> List<PieceId> {
   claim lists_members(result, @broken)
+  claim every id, is_broken in @broken { result.count_of(id) == Int(is_broken) }
 
   var members = List<PieceId>()
   for id, is_broken in @broken {

@@ -91,6 +91,8 @@ fn parse_limits(words: [Str]) -> SearchLimits? {
 // A reply of several lines begins with their number. Each of `lines` ends with a newline.
 pub fn listing(lines: Str) -> Text { "ok {lines.count("\n")}\n{lines}" }
 
+pub fn down_line(repairs: [Text]) -> Text { "down{repairs.map(name => " {name}").join("")}\n" }
+
 pub type Ending = complete | size_limit | timed_out | canceled | closing
 
 pub fn found_line(id: SearchId, members: [Text]) -> Text { "found {id} {members.join(" ")}\n" }

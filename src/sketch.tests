@@ -86,6 +86,18 @@ pub fn Sketch.single_repairs(self, broken: [Int]) -> List<Int> {
   broken.filter(member => not @is_stopped_by(broken.filter(other => other != member)))
 }
 
+// What a `check` should say. A number that's past the last part stands for an unknown name.
+pub fn Sketch.reply(self, service: Int, broken: [Int]) -> Text {
+  for i in broken {
+    part = @parts.get(i) else return "error no_such_piece p{i}"
+    if not part.can_break { return "error not_a_component p{i}" }
+  }
+
+  relevant = Sketch { parts: @parts[..service + 1] }
+  if not relevant.is_stopped_by(broken) { return "up" }
+  "down {names(relevant.single_repairs(Set.of(broken).keys())).join(" ")}".trim_end()
+}
+
 // Returns each minimal combination that stops the service, as its members' names.
 pub fn Sketch.combinations(self) -> List<List<Text>> {
   @outages()
