@@ -37,6 +37,8 @@ pub fn check(target: Target, broken: [Text]) -> Text {
 
 fn describe_outage(model: Frozen<Model>, service_name: Str, broken: [Text]) -> Text {
   spec combination = model.combination_of(broken)
+  claim never panics
+  claim terminates
 
   // It answers unless a name is unknown, or what's said to be broken isn't a component.
   claim succeeds

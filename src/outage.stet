@@ -41,6 +41,8 @@ pub fn Outage.of(model: Frozen<Model>, components: [PieceId]) -> Outage {
 
 pub fn Outage.set_broken(edit self, component: PieceId, is_broken: Bool) {
   require component < @broken.size
+  claim never panics
+  claim terminates
   claim identical(@model, old @model)
   claim @broken == (old @broken).with_item_at(component, is_broken)
 
@@ -51,6 +53,14 @@ pub fn Outage.set_broken(edit self, component: PieceId, is_broken: Bool) {
     invariant every each in 0..@down.size {
       @down[each] == (@broken[each] or @slack[each] < 0) or stale.has(each)
     }
+
+    // Pieces only change in one direction, so each changes at most once.
+    invariant every each, is_down in @down {
+      if is_down == is_broken { is_down == (@broken[each] or @slack[each] < 0) }
+    }
+
+    invariant every each in stale { each < @down.size }
+    decreases (@down.count(is_down => is_down != is_broken), stale.size)
 
     is_down = @broken[id] or @slack[id] < 0
     if is_down == @down[id] { continue }
