@@ -6,7 +6,7 @@
 part proofs/estimate
 
 import ./branch { are_chances_right, Branch }
-import ./model { count_down, PieceId, size_of }
+import ./model { count_down, max_pieces, PieceId, size_of }
 import ./survey { count_users, Survey }
 
 // The cost of one component. It's large so that little is lost when a share is rounded down.
@@ -19,14 +19,22 @@ pub type Estimate {
 
 pub fn Estimate.new(branch: Branch, survey: Survey) -> Estimate {
   proved require survey.is_of(branch)
+  claim never panics
   claim result.is_of(branch, survey)
+  claim every share in result.shares { (share else 0) <= unit * result.shares.size }
 
   var shares = List<Size?>.filled(survey.users.size, none)
   for id, users in survey.users {
     // Each share depends only on earlier ones, so it stays fair as the rest are filled in.
     invariant every each in 0..id { is_fair_share(branch, survey, shares[..each], shares[each]) }
+    invariant every each in id..shares.size { shares[each] is none }
+    invariant every share in shares { (share else 0) <= unit * shares.size }
+    invariant outstanding(survey.causes, shares[..id]) <= unit * id
 
+    spec earlier = shares[..id]
     if users > 0 { shares[id] = next_share(branch, survey, shares[..id]) }
+    proof outstanding_after(survey.causes, earlier, shares[id])
+    prove shares[..id + 1] == earlier + [shares[id]]
   }
 
   Estimate { shares }
@@ -35,9 +43,16 @@ pub fn Estimate.new(branch: Branch, survey: Survey) -> Estimate {
 // Returns the share of the piece that comes after those in `earlier`.
 fn next_share(branch: Branch, survey: Survey, earlier: [Size?]) -> Size? {
   proved require survey.is_of(branch)
+  proved require earlier.size < survey.users.size and survey.users[earlier.size] > 0
+  proved require outstanding(survey.causes, earlier) <= unit * earlier.size
+  claim never panics
   claim is_fair_share(branch, survey, earlier, result)
+  claim (result else 0) <= unit * (earlier.size + 1)
+  claim (result else 0) * count_users(survey.causes, earlier.size)
+    <= shares_of(survey.causes[earlier.size], earlier).sum() + unit
 
   id = earlier.size
+  proof outstanding_after(survey.causes, earlier, none)
   if branch.best.down[id] { return 0 }
 
   enough = branch.best.model.pieces[id].spares() + 1
@@ -55,8 +70,12 @@ fn known_shares(causes: [PieceId], shares: [Size?]) -> List<Size> {
 
 fn cheapest_total(take costs: List<Size>, count: Size) -> Size? {
   require count > 0
+  proved require costs.sum() <= unit * max_pieces
+  claim never panics
   claim if result is some(total) {
     is_at_most_cheapest(total, old costs, count)
+      and total <= (old costs).sum()
+      and (old costs).size >= count
   } else {
     (old costs).size < count
   }

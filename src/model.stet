@@ -1,6 +1,8 @@
 // A model says what each piece of a system needs in order to work.
 part proofs/model
 
+pub const max_pieces = 10_000
+
 // A piece's position in its model.
 pub type PieceId = Size
 
@@ -17,9 +19,9 @@ pub type Model {
   pub readonly dependents: List<List<PieceId>> = [],  // for each piece, the pieces that need it
   ids: Map<Text, PieceId> = Map(),
 }
-  claim @dependents.size == @pieces.size
+  claim @dependents.size == @pieces.size <= max_pieces
   claim every id, piece in @pieces {
-    piece.required <= piece.needs.size and every need in piece.needs { need < id }
+    piece.required <= piece.needs.size <= id and every need in piece.needs { need < id }
   }
 
   // The dependents are just the needs, turned around.
@@ -52,8 +54,8 @@ pub fn Model.names(self, ids: [PieceId]) -> List<Text> {
 
 // The piece's needs have to be in increasing order, so that none is counted twice.
 pub fn Model.add(edit self, take piece: Piece) {
-  require not @ids.has(piece.name)
-  require piece.required <= piece.needs.size
+  require @pieces.size < max_pieces and not @ids.has(piece.name)
+  require piece.required <= piece.needs.size <= @pieces.size
   require piece.needs.all(need => need < @pieces.size)
   require every at in 1..piece.needs.size { piece.needs[at - 1] < piece.needs[at] }
   claim @pieces == old @pieces + [old piece]

@@ -5,10 +5,9 @@
 //     component db-1 needs rack-1
 //     service db needs 2 of db-1 db-2 db-3  # a quorum
 import graph
-import ./model { Model, Piece }
+import ./model { max_pieces, Model, Piece }
 
 const max_name_size = 64
-const max_pieces = 10_000
 
 pub const name_rule: Text =
   "a name is up to {max_name_size} letters, digits and characters from -_.:/"

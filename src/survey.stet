@@ -2,7 +2,7 @@
 part proofs/survey
 
 import ./branch { are_chances_right, Branch, Chance }
-import ./model { count_down, count_down_grows, Piece, PieceId }
+import ./model { count_down, count_down_grows, max_pieces, Piece, PieceId }
 import ./outage { restores_any }
 
 pub type Survey {
@@ -21,6 +21,7 @@ pub type Survey {
 }
 
 pub fn Survey.new(branch: Branch) -> Survey {
+  claim never panics
   claim result.is_of(branch)
   claim if branch.best.down[branch.service] {
     every id in result.frontier { id == branch.service }
@@ -52,6 +53,8 @@ pub fn Survey.new(branch: Branch) -> Survey {
         and every each, count in users { count == 0 or each == branch.service }
     }
 
+    invariant every count in users { count <= 1 + max_pieces * (pieces.size - id) }
+
     if users[id] == 0 { continue }
     if branch.best.down[id] {
       frontier.push(id)
@@ -75,7 +78,7 @@ pub fn Survey.new(branch: Branch) -> Survey {
 
 // If enough needs are certain to go down, the others don't matter. If too few can, none of them do.
 fn causes_of(piece: Piece, chances: [Chance]) -> List<PieceId> {
-  claim are_causes(result, piece, chances)
+  claim are_causes(result, piece, chances) and result.size <= piece.needs.size
 
   certain = piece.needs.filter(need => chances[need] is :certain)
   if certain.size > piece.spares() { return certain }

@@ -20,7 +20,7 @@ spec fn is_fair_share(branch: Branch, survey: Survey, earlier: [Size?], share: S
   costs = shares_of(survey.causes[id], earlier)
   enough = branch.best.model.pieces[id].spares() + 1
   amount = share else return not branch.worst.broken[id] and costs.size < enough
-  (if branch.worst.broken[id] { amount * survey.users[id] <= unit })
+  (if branch.worst.broken[id] { amount * survey.users[id] <= unit } else { costs.size >= enough })
     and if costs.size >= enough {
       is_at_most_cheapest(amount * survey.users[id], costs, enough)
     }
@@ -216,4 +216,53 @@ pub proof fn Estimate.is_never_too_high(self, branch: Branch, survey: Survey, co
     .map(id => if 0 <= id < down.size and down[id] { Int(@shares[id] else 0) } else { 0 })
   @first_are_not_overpaid(branch, survey, combination, fees, fees.size)
   prove survey.users[branch.service] > 0
+}
+
+// ## Why the totals don't overflow
+// A piece passes on to its users no more than its causes cost it, plus a unit.
+
+// What the pieces that have no share yet will pay for those that do.
+spec fn outstanding(causes: [List<PieceId>], shares: [Size?]) -> Int {
+  cost_to_all(causes[min(shares.size, causes.size)..], shares)
+}
+
+spec fn cost_to_all(causes: [List<PieceId>], shares: [Size?]) -> Int {
+  claim result >= 0
+
+  causes.sum(each => shares_of(each, shares).sum())
+}
+
+proof fn one_more_share(causes: [PieceId], earlier: [Size?], share: Size?) {
+  require earlier.size < max_pieces
+  claim shares_of(causes, earlier + [share]).sum()
+    == shares_of(causes, earlier).sum() + causes.count_of(earlier.size) * (share else 0)
+
+  last = causes.last() else return
+  one_more_share(causes[..causes.size - 1], earlier, share)
+  prove causes == causes[..causes.size - 1] + [last]
+}
+
+proof fn each_user_shares(causes: [List<PieceId>], earlier: [Size?], share: Size?) {
+  require earlier.size < max_pieces
+  claim cost_to_all(causes, earlier + [share])
+    == cost_to_all(causes, earlier) + count_users(causes, earlier.size) * (share else 0)
+
+  last = causes.last() else return
+  each_user_shares(causes[..causes.size - 1], earlier, share)
+  one_more_share(last, earlier, share)
+}
+
+proof fn outstanding_after(causes: [List<PieceId>], earlier: [Size?], share: Size?) {
+  require earlier.size < causes.size <= max_pieces
+
+  spec id = earlier.size
+  spec paid = shares_of(causes[id], earlier).sum()
+  claim 0 <= paid <= outstanding(causes, earlier)
+  claim outstanding(causes, earlier + [share])
+    <= outstanding(causes, earlier) - paid + (share else 0) * count_users(causes, id)
+
+  each_user_shares(causes[id + 1..], earlier, share)
+  prove causes[id..] == [causes[id]] + causes[id + 1..]
+  prove causes == causes[..id + 1] + causes[id + 1..]
+  prove count_users(causes[id + 1..], id) <= count_users(causes, id)
 }
