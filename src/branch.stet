@@ -1,7 +1,7 @@
 // A branch of a search stands for all the combinations that agree with a list of assumptions.
 part proofs/branch
 
-import ./model { count_down, is_within, Model, PieceId }
+import ./model { count_down, is_within, Model, PieceId, size_of }
 import ./outage { Outage, restores_any }
 
 // Something that's true or false of each combination: that a component is one of its members, or
@@ -33,19 +33,28 @@ pub type Branch {
   pub readonly worst: Outage,  // Every component is broken, unless it's assumed not to be.
 }
   claim identical(@best.model, @worst.model) and @service < @best.broken.size
-  claim @best.model.is_combination(@best.broken)
+  claim @best.model.is_combination(@best.broken) and @best.model.is_combination(@worst.broken)
   claim every assumption in @assumptions { assumption.fact.piece() < @best.broken.size }
   claim every id, piece in @best.model.pieces {
     (if @best.broken[id] { @assumes(:breaks(id), true) })
       and if piece.is_component and not @worst.broken[id] { @assumes(:breaks(id), false) }
   }
+  claim every assumption in @assumptions {
+    if assumption.fact is :breaks(id) {
+      @best.model.pieces[id].is_component
+        and if assumption.holds { @best.broken[id] } else { not @worst.broken[id] }
+    }
+  }
+
+  // No fact is assumed twice.
+  claim @assumptions.all_distinct(assumption => assumption.fact)
 
 // Returns the branch that has every combination.
 pub fn Branch.new(model: Frozen<Model>, service: PieceId) -> Branch {
   require service < model.pieces.size
 
   claim identical(result.best.model, model) and result.service == service
-  claim result.assumptions.is_empty()
+  claim result.assumptions.is_empty() and size_of(result.best.broken) == 0
 
   var worst = Outage(model)
   for id, piece in model.pieces {
@@ -58,7 +67,10 @@ pub fn Branch.new(model: Frozen<Model>, service: PieceId) -> Branch {
 pub fn Branch.assume(edit self, assumption: Assumption) {
   require assumption.fact.piece() < @best.broken.size
   require if assumption.fact is :breaks(id) { @best.model.pieces[id].is_component }
+  proved require @is_open(assumption.fact)
+  claim never panics
   claim @is_same_search(old self) and @assumptions == old @assumptions + [assumption]
+  claim size_of(@best.broken) <= size_of(old @best.broken) + Int(assumption.holds)
 
   if assumption.fact is :breaks(id) {
     if assumption.holds { @best.set_broken(id, true) } else { @worst.set_broken(id, false) }
@@ -69,9 +81,10 @@ pub fn Branch.assume(edit self, assumption: Assumption) {
 
 // Takes back the latest assumption, and returns it.
 pub fn Branch.retract(edit self) -> Assumption? {
-  claim @is_same_search(old self)
+  claim never panics
+  claim @is_same_search(old self) and size_of(@best.broken) <= size_of(old @best.broken)
   claim if result is some(latest) {
-    old @assumptions == @assumptions + [latest]
+    old @assumptions == @assumptions + [latest] and @is_open(latest.fact)
   } else {
     @assumptions.is_empty() and (old @assumptions).is_empty()
   }
@@ -110,6 +123,8 @@ pub fn Branch.has_best(self) -> Bool {
 
 // Returns whether each component that's assumed to break is needed to keep all of `pieces` down.
 pub fn Branch.needs_every_member(edit self, pieces: [PieceId]) -> Bool {
+  proved require every id in pieces { id < @best.down.size }
+  claim never panics
   claim identical(self, old self)
   claim result == every id, is_broken in @best.broken {
     if is_broken { restores_any(@best.model, @best.broken, id, pieces) }
@@ -120,7 +135,7 @@ pub fn Branch.needs_every_member(edit self, pieces: [PieceId]) -> Bool {
 
 // Returns each piece's chance of being down.
 pub fn Branch.chances(self) -> List<Chance> {
-  claim result.size == @best.down.size
+  claim result.size == @best.down.size and @leaves_open(result)
   claim every combination: List<Bool> {
     if @has(combination) { are_chances_right(result, @best.model.effect(combination)) }
   } by {
@@ -128,7 +143,11 @@ pub fn Branch.chances(self) -> List<Chance> {
   }
 
   var chances = List.filled_by(@best.down.size, id => chance(@best.down[id], @worst.down[id]))
-  for assumption in @assumptions {
+  for at, assumption in @assumptions {
+    invariant every earlier in @assumptions[..at] {
+      if earlier.fact is :stops(id) { chances[id] is not :possible }
+    }
+
     invariant every id, each in chances {
       (if each is :certain { @best.down[id] or @assumes(:stops(id), true) })
         and if each is :impossible { not @worst.down[id] or @assumes(:stops(id), false) }
@@ -149,6 +168,7 @@ fn rule_out_needs(model: Model, edit chances: List<Chance>) {
   require chances.size == model.pieces.size
   claim chances.size == model.pieces.size
   claim stay_right(model, old chances, chances)
+  claim every id, each in chances { each is :impossible or each == (old chances)[id] }
 
   for id, piece in reverse model.pieces {
     if chances[id] is not :impossible or piece.spares() > 0 { continue }
@@ -190,6 +210,19 @@ pub spec fn Branch.has(self, combination: [Bool]) -> Bool {
 pub spec fn are_chances_right(chances: [Chance], down: [Bool]) -> Bool {
   chances.size == down.size and every id, each in chances {
     each != if down[id] { :impossible } else { :certain }
+  }
+}
+
+// Whether the branch could be split on a fact. Nothing has been assumed about it yet.
+pub spec fn Branch.is_open(self, fact: Fact) -> Bool {
+  fact.piece() < @best.model.pieces.size
+    and (if fact is :breaks(id) { @best.model.pieces[id].is_component })
+    and every assumption in @assumptions { assumption.fact != fact }
+}
+
+pub spec fn Branch.leaves_open(self, chances: [Chance]) -> Bool {
+  every assumption in @assumptions {
+    if assumption.fact is :stops(id) { chances.get(id) != some(:possible) }
   }
 }
 

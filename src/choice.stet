@@ -8,8 +8,24 @@ import ./survey { Survey }
 // Settles which needs take a piece down before it looks inside any of them. That keeps unrelated
 // ways to fail in separate branches, even if they share components.
 pub fn open_fact(branch: Branch, survey: Survey, estimate: Estimate) -> Fact {
+  proved require survey.is_of(branch), estimate.is_of(branch, survey)
+  proved require estimate.could_stop(branch, survey, branch.service)
+  claim never panics
+  claim terminates
+  claim branch.is_open(result)
+
+  prove every id, causes in survey.causes {
+    every cause in causes { cause < id }
+  } by {
+    survey.causes_matter(branch, id)
+  }
+
   var id = branch.service
   while not branch.worst.broken[id] {
+    invariant estimate.could_stop(branch, survey, id)
+    decreases id
+
+    proof estimate.has_way_down(branch, survey, id)
     causes = open_causes(branch, survey, estimate, id)
     undecided = causes.filter(cause => survey.chances[cause] is :possible)
     if cheapest(estimate, undecided) is some(cause) {
@@ -20,17 +36,27 @@ pub fn open_fact(branch: Branch, survey: Survey, estimate: Estimate) -> Fact {
         if is_shared(survey, component, causes) { return :breaks(component) }
       }
 
+      proof estimate.has_way_down(branch, survey, cause)
       return if survey.causes[cause].is_empty() { :breaks(cause) } else { :stops(cause) }
     }
 
     id = causes.first() else panic("a piece that can't break has a cost only if its causes do")
   }
 
+  proof estimate.has_way_down(branch, survey, id)
   :breaks(id)
 }
 
 // Returns the causes of a piece that aren't down yet, but could be.
 fn open_causes(branch: Branch, survey: Survey, estimate: Estimate, id: PieceId) -> List<PieceId> {
+  proved require survey.is_of(branch), estimate.is_of(branch, survey), id < survey.causes.size
+  claim never panics
+  claim every cause in result { cause < id and estimate.could_stop(branch, survey, cause) }
+  claim every cause in survey.causes[id] {
+    if estimate.could_stop(branch, survey, cause) { result.has(cause) }
+  }
+
+  proof survey.causes_matter(branch, id)
   survey.causes[id].filter(
     cause => not branch.best.down[cause] and estimate.shares[cause] is not none
   )
@@ -47,8 +73,21 @@ fn cheapest_component(
   estimate: Estimate,
   from: PieceId,
 ) -> PieceId {
+  proved require survey.is_of(branch), estimate.is_of(branch, survey)
+  proved require estimate.could_stop(branch, survey, from)
+  claim never panics
+  claim terminates
+  claim branch.is_open(:breaks(result))
+
   var id = from
-  while cheapest(estimate, open_causes(branch, survey, estimate, id)) is some(cause) { id = cause }
+  while cheapest(estimate, open_causes(branch, survey, estimate, id)) is some(cause) {
+    invariant estimate.could_stop(branch, survey, id)
+    decreases id
+
+    id = cause
+  }
+
+  proof estimate.has_way_down(branch, survey, id)
   id
 }
 

@@ -86,6 +86,14 @@ fn cheapest_total(take costs: List<Size>, count: Size) -> Size? {
   costs[..count].sum()
 }
 
+// Whether a piece matters, and isn't down yet but could be.
+pub spec fn Estimate.could_stop(self, branch: Branch, survey: Survey, id: PieceId) -> Bool {
+  id < min(@shares.size, min(survey.users.size, branch.best.down.size))
+    and survey.users[id] > 0
+    and not branch.best.down[id]
+    and @shares[id] is not none
+}
+
 // Returns none if no more components could stop the service.
 pub fn Estimate.components_to_stop(self, service: PieceId) -> Size? {
   (try @shares[service]).ceil_div(unit)

@@ -8,9 +8,12 @@ part proofs/search
 import ./branch { are_chances_right, Assumption, Branch, Fact }
 import ./choice
 import ./estimate { Estimate }
-import ./model { is_within, lists_members, Model, PieceId, size_of }
+import ./model { is_within, lists_members, max_pieces, Model, PieceId, size_of }
 import ./outage { restores_any }
 import ./survey { Survey }
+
+// No pass is for a larger size. A branch's members and its estimate are each at most the model's.
+const size_bound = 2 * max_pieces
 
 pub type Search {
   branch: Branch,
@@ -24,7 +27,8 @@ pub type Search {
   // The least that a combination's size could be, in the branches that this pass has put off.
   next_size: Size? = none,
 }
-  claim if @next_size is some(size) { size > @finished_size + 1 }
+  claim if @next_size is some(size) { @finished_size + 1 < size <= size_bound }
+  claim size_of(@branch.best.broken) <= @finished_size + 1 <= size_bound
   claim every combination: List<Bool> {
     if @owes(combination) { @is_ahead(combination) or @is_put_off(combination) }
   }
@@ -51,6 +55,10 @@ spec fn Verdict.accounts_for(self, combination: [Bool], branch: Branch, size: In
 }
 
 pub fn Search.new(model: Frozen<Model>, service: PieceId) -> Search {
+  require service < model.pieces.size
+  claim never panics
+  claim terminates
+
   // At first, it owes every minimal combination.
   claim every combination: List<Bool> {
     result.owes(combination) == model.is_minimal(combination, service)
@@ -64,6 +72,8 @@ pub fn Search.new(model: Frozen<Model>, service: PieceId) -> Search {
 // Examines one branch, and returns the members of the combination that it found there, if any.
 pub fn Search.step(edit self) -> List<PieceId>? {
   require not @is_complete
+  claim never panics
+  claim terminates
   claim @branch.is_same_search(old @branch)
 
   // What's found stops the service, and repairing any one of its members brings the service back.
@@ -106,6 +116,7 @@ pub fn Search.step(edit self) -> List<PieceId>? {
 }
 
 fn Search.split_branch(edit self, fact: Fact) {
+  proved require @branch.is_open(fact) and size_of(@branch.best.broken) <= @finished_size
   claim @branch.is_same_search(old @branch)
   claim every combination: List<Bool> { @owes(combination) == (old self).owes(combination) }
 
@@ -137,6 +148,7 @@ fn Search.leave_branch(edit self) {
 // no such split, and then no assumptions are left.
 fn backtrack(edit branch: Branch) -> Bool {
   claim branch.is_same_search(old branch) and (result or branch.assumptions.is_empty())
+  claim size_of(branch.best.broken) <= size_of(old branch.best.broken)
   claim every combination: List<Bool> {
     comes_after(old branch, combination)
       == (result and (branch.has(combination) or comes_after(branch, combination)))
@@ -158,6 +170,9 @@ fn backtrack(edit branch: Branch) -> Bool {
 }
 
 fn examine(edit branch: Branch, size: Size) -> Verdict {
+  proved require size_of(branch.best.broken) <= size
+  claim never panics
+  claim terminates
   claim identical(branch, old branch)
   claim every combination: List<Bool> {
     if branch.has(combination) and branch.is_minimal(combination) {
@@ -165,7 +180,8 @@ fn examine(edit branch: Branch, size: Size) -> Verdict {
     }
   }
 
-  claim if result is :put_off(least_size) { least_size > size }
+  claim if result is :put_off(least_size) { size < least_size <= size_bound }
+  claim if result is :split(fact) { branch.is_open(fact) and size_of(branch.best.broken) < size }
   claim if result is :found(members) {
     members.size == size
       and lists_members(members, branch.best.broken)

@@ -95,6 +95,8 @@ pub spec fn Survey.is_of(self, branch: Branch) -> Bool {
       are_chances_right(@chances, branch.best.model.effect(combination))
     }
   })
+    and branch.leaves_open(@chances)
+    and (every id in @frontier { id < branch.best.down.size })
     and @chances.size == @causes.size == @users.size == branch.best.down.size
     and every id, count in @users {
       count == Int(id == branch.service) + count_users(@causes, id)

@@ -218,6 +218,40 @@ pub proof fn Estimate.is_never_too_high(self, branch: Branch, survey: Survey, co
   prove survey.users[branch.service] > 0
 }
 
+// ## Why there's always something left to assume
+
+// A piece that could go down can still break, or else has a cause that could go down.
+pub proof fn Estimate.has_way_down(self, branch: Branch, survey: Survey, id: PieceId) {
+  require survey.is_of(branch), @is_of(branch, survey), @could_stop(branch, survey, id)
+  claim every cause in survey.causes[id] { cause < id and survey.users[cause] > 0 }
+  claim if branch.worst.broken[id] {
+    branch.is_open(:breaks(id))
+  } else {
+    any cause in survey.causes[id] { @could_stop(branch, survey, cause) }
+  }
+
+  causes = survey.causes[id]
+  branch.best.model.effect_is_settled(branch.best.broken)
+  survey.causes_matter(branch, id)
+  prove is_fair_share(branch, survey, @shares[..id], @shares[id])
+  prove count_down(causes, branch.best.down) <= branch.best.model.pieces[id].spares()
+  if every cause in causes { not @could_stop(branch, survey, cause) } {
+    only_down_have_shares(causes, @shares[..id], branch.best.down)
+  }
+}
+
+proof fn only_down_have_shares(causes: [PieceId], shares: [Size?], down: [Bool]) {
+  require every cause in causes {
+    cause < shares.size <= down.size and (shares[cause] is none or down[cause])
+  }
+
+  claim shares_of(causes, shares).size <= count_down(causes, down)
+
+  last = causes.last() else return
+  only_down_have_shares(causes[..causes.size - 1], shares, down)
+  prove causes == causes[..causes.size - 1] + [last]
+}
+
 // ## Why the totals don't overflow
 // A piece passes on to its users no more than its causes cost it, plus a unit.
 

@@ -1,6 +1,15 @@
 // Why a branch can be dropped if one of its members makes no difference to the frontier.
 part of survey
 
+// A piece's causes come before it, and they all matter.
+pub proof fn Survey.causes_matter(self, branch: Branch, id: Int) {
+  require @is_of(branch), 0 <= id < @users.size
+  claim every cause in @causes[id] { cause < id and @users[cause] > 0 } by {
+    prove @causes[id].count_of(cause) > 0
+    prove count_users(@causes, cause) > 0
+  }
+}
+
 // In any combination of the branch, a piece that matters is down just if it's broken or too many of
 // its causes are down.
 pub proof fn Survey.causes_decide(self, branch: Branch, combination: [Bool], id: Int) {
@@ -15,10 +24,7 @@ pub proof fn Survey.causes_decide(self, branch: Branch, combination: [Bool], id:
   }
 
   branch.best.model.effect_is_settled(combination)
-  prove every cause in @causes[id] { cause < id and @users[cause] > 0 } by {
-    prove @causes[id].count_of(cause) > 0
-    prove count_users(@causes, cause) > 0
-  }
+  @causes_matter(branch, id)
 }
 
 // If the frontier stays down without a member, so does each of the first pieces that matters.
