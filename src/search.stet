@@ -99,6 +99,9 @@ pub fn Search.step(edit self) -> List<PieceId>? {
   claim if result is some(members) { members.size == old @finished_size + 1 }
   claim @finished_size >= old @finished_size
 
+  // Every step gets somewhere, so a search that isn't interrupted becomes complete.
+  claim 0 <= @steps_left() < (old self).steps_left()
+
   match examine(edit @branch, @finished_size + 1) {
     :split(fact) => @split_branch(fact)
     :nothing_new => @leave_branch()
@@ -116,11 +119,14 @@ pub fn Search.step(edit self) -> List<PieceId>? {
 }
 
 fn Search.split_branch(edit self, fact: Fact) {
+  proved require not @is_complete
   proved require @branch.is_open(fact) and size_of(@branch.best.broken) <= @finished_size
   claim @branch.is_same_search(old @branch)
   claim every combination: List<Bool> { @owes(combination) == (old self).owes(combination) }
+  claim @steps_left() < (old self).steps_left()
 
   @branch.assume(Assumption { fact, holds: true })
+  proof @branch.has_bounded_depth()
 }
 
 // Moves to the next branch of this pass, or if there isn't one, to the start of the next pass.
@@ -139,6 +145,7 @@ fn Search.leave_branch(edit self) {
   }
 
   claim @branch.is_same_search(old @branch) and @finished_size >= old @finished_size
+  claim @steps_left() < (old self).steps_left()
 
   if backtrack(edit @branch) { return }
   if @next_size.take() is some(size) { @finished_size = size - 1 } else { @is_complete = true }
@@ -149,6 +156,7 @@ fn Search.leave_branch(edit self) {
 fn backtrack(edit branch: Branch) -> Bool {
   claim branch.is_same_search(old branch) and (result or branch.assumptions.is_empty())
   claim size_of(branch.best.broken) <= size_of(old branch.best.broken)
+  claim if result { branches_left(branch) == branches_after(old branch) }
   claim every combination: List<Bool> {
     comes_after(old branch, combination)
       == (result and (branch.has(combination) or comes_after(branch, combination)))
@@ -158,6 +166,8 @@ fn backtrack(edit branch: Branch) -> Bool {
     invariant every combination: List<Bool> {
       comes_after(branch, combination) == comes_after(old branch, combination)
     }
+
+    invariant branches_after(branch) == branches_after(old branch)
 
     spec half = branch
     latest = branch.retract() else return false

@@ -14,6 +14,20 @@ pub proof fn Branch.is_between_cases(self, combination: [Bool]) {
   @best.model.effect_grows(combination, @worst.broken)  // The same, for the upper bound.
 }
 
+// There are two facts about each piece.
+pub spec fn Branch.fact_count(self) -> Int { 2 * @best.model.pieces.size }
+
+pub proof fn Branch.has_bounded_depth(self) {
+  claim @assumptions.size <= @fact_count()
+
+  pigeonhole_in_range(
+    @assumptions,
+    each => 2 * each.fact.piece() + Int(each.fact is :stops(_)),
+    0,
+    @fact_count(),
+  )
+}
+
 spec fn stay_right(model: Model, before: [Chance], after: [Chance]) -> Bool {
   every combination: List<Bool> {
     if are_chances_right(before, model.effect(combination)) {

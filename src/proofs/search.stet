@@ -43,6 +43,39 @@ proof fn splitting_keeps_ahead(whole: Branch, half: Branch, assumption: Assumpti
   }
 }
 
+// ## Why a search ends
+// No fact is assumed twice, so a pass's tree is finite, and each pass is for a larger size.
+
+// A bound on the steps that a search has still to take. It's far too large to say how long they
+// are.
+spec fn Search.steps_left(self) -> Int {
+  if @is_complete { return 0 }
+  later_passes = size_bound - (@finished_size + 1)
+  branches_left(@branch) + later_passes * tree_size(@branch.fact_count())
+}
+
+spec fn tree_size(height: Int) -> Int {
+  claim result >= 1
+
+  if height <= 0 { 1 } else { 1 + 2 * tree_size(height - 1) }
+}
+
+spec fn branches_left(branch: Branch) -> Int {
+  tree_size(branch.fact_count() - branch.assumptions.size) + branches_after(branch)
+}
+
+spec fn branches_after(branch: Branch) -> Int {
+  size_of_second_halves(branch.assumptions, branch.fact_count())
+}
+
+spec fn size_of_second_halves(assumptions: [Assumption], height: Int) -> Int {
+  claim result >= 0
+
+  latest = assumptions.last() else return 0
+  size_of_second_halves(assumptions[..assumptions.size - 1], height)
+    + if latest.holds { tree_size(height - assumptions.size) } else { 0 }
+}
+
 // ## What's known of a branch's minimal combinations
 
 proof fn nothing_stops_nothing(model: Model, combination: [Bool], service: Int) {
