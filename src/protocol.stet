@@ -7,7 +7,12 @@ pub type SearchId = Int
 // The piece that a question is about.
 pub data Target { model: Text, service: Text }
 
-pub data SearchLimits { time: Duration = 1m, max_size: Size? = none }
+pub type SizeLimit = Size where it >= 1
+pub data SearchLimits { time: Duration = 1m, max_size: SizeLimit? = none }
+
+pub spec fn SearchLimits.allows(self, size: Int) -> Bool {
+  if @max_size is some(limit) { size <= limit }
+}
 
 pub type Request =
   | upload(model: Text)

@@ -41,6 +41,10 @@ pub spec fn Search.owes(self, combination: [Bool]) -> Bool {
     and (size_of(combination) > @finished_size + 1 or @is_ahead(combination))
 }
 
+pub spec fn Search.is_for(self, model: Frozen<Model>, service: PieceId) -> Bool {
+  identical(@branch.best.model, model) and @branch.service == service
+}
+
 // What to do with a branch.
 type Verdict = found(List<PieceId>) | nothing_new | put_off(least_size: Size) | split(Fact)
 
@@ -58,12 +62,13 @@ pub fn Search.new(model: Frozen<Model>, service: PieceId) -> Search {
   require service < model.pieces.size
   claim never panics
   claim terminates
+  claim result.is_for(model, service) and result.finished_size == 0 and not result.is_complete
 
   // At first, it owes every minimal combination.
   claim every combination: List<Bool> {
     result.owes(combination) == model.is_minimal(combination, service)
   } by {
-    nothing_stops_nothing(model, combination, service)
+    model.nothing_stops_nothing(service)
   }
 
   Search { branch: Branch(model, service) }

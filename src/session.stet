@@ -5,6 +5,7 @@ import shared_state { SharedState, Tx }
 import tasks
 import ./model { Model, PieceId }
 import ./protocol { Ending, Refusal, SearchId, SearchLimits }
+import ./transcript { Job, Transcript }
 
 pub const max_searches = 8
 
@@ -12,12 +13,7 @@ pub const max_searches = 8
 // memory.
 const max_backlog = 64 << 10
 
-pub data Job { id: SearchId, model: Frozen<Model>, service: PieceId, limits: SearchLimits }
-
-// What a stretch of a search has to tell the client, and how far the search had got by its end.
-pub data Progress { lines: Text, finished_size: Size }
-
-data Running { job: Job, has_worker: Bool = false, finished_size: Size = 0 }
+data Running { transcript: Transcript, has_worker: Bool = false }
 
 pub type State {
   changed: tasks.Notify,
@@ -25,6 +21,9 @@ pub type State {
   last_id: SearchId = 0,
   outbox: Text = "",
 }
+  claim every id, search in @running {
+    search.transcript.job.id == id and not search.transcript.has_ended
+  }
 
 pub shared port Session = SharedState<State>
 
@@ -48,7 +47,8 @@ pub fn State.start(
 ) -> SearchId {
   if @running.size >= max_searches { fail Refusal.too_many_searches }
   @last_id += 1
-  @running[@last_id] = Running { job: Job { id: @last_id, model, service, limits } }
+  job = Job { id: @last_id, model, service, limits }
+  @running[job.id] = Running { transcript: Transcript(job) }
   tx.wake_all(@changed)
   @last_id
 }
@@ -56,24 +56,28 @@ pub fn State.start(
 // Gives a worker a search that has none yet.
 pub fn State.assign_job(edit self) -> Job? {
   for _, edit search in @running {
-    if not replace(edit search.has_worker, true) { return search.job }
+    if not replace(edit search.has_worker, true) { return search.transcript.job }
   }
 
   none
 }
 
-// Progress that comes after its search has ended is dropped.
-pub fn State.record(edit self, edit tx: Tx, id: SearchId, progress: Progress) {
-  edit search = @running.get(id) else return
-  search.finished_size = progress.finished_size
-  @outbox.add(progress.lines)
+// Takes the lines of a search's latest turn, and its transcript as it was after them. A turn that
+// comes after its search has ended is dropped.
+pub fn State.record(edit self, edit tx: Tx, transcript: Transcript, lines: Str) {
+  edit search = @running.get(transcript.job.id) else return
+  search.transcript = transcript
+  if transcript.has_ended { @running.swap_remove(transcript.job.id) }
+  @outbox.add(lines)
   tx.wake_all(@changed)
 }
 
-// Returns false if the search had ended already.
+// Interrupts a search. Returns false if it had ended already.
 pub fn State.end(edit self, edit tx: Tx, id: SearchId, ending: Ending) -> ignorable Bool {
-  search = @running.swap_remove(id) else return false
-  @outbox.add(protocol.ended_line(id, ending, search.finished_size))
+  proved require ending is :timed_out | :canceled | :closing
+
+  var search = @running.swap_remove(id) else return false
+  @outbox.add(search.transcript.add(:ended(ending, search.transcript.finished_size)))
   tx.wake_all(@changed)
   true
 }

@@ -4,14 +4,32 @@ import cores
 import shared_state
 import tasks
 import server/slots
-import ./protocol { Ending }
+import ./protocol { Ending, SearchLimits }
 import ./search { Search }
-import ./session { Job, Progress, Session }
+import ./session { Session }
+import ./transcript { Job, Transcript }
 
 // A turn ends when it has visited about this many pieces and needs, which takes a few milliseconds,
 // or has this many bytes to send.
 const visits_per_turn = 500_000
 const output_per_turn = 16 << 10
+
+// A search, along with what it has told its client.
+type Feed { search: Search, transcript: Transcript }
+  claim @search.is_for(@transcript.job.model, @transcript.job.service)
+
+  // The search has yet to find just what the client has yet to be told.
+  claim every combination: List<Bool> {
+    @search.owes(combination) == @transcript.job.is_missing(@transcript.lines, combination)
+  }
+
+  // The client is told at once when a size is finished, or the search is over.
+  claim @transcript.finished_size == finished_size(@transcript.job.limits, @search)
+  claim @transcript.has_ended == (ending_of(@transcript.job.limits, @search) is not none)
+
+fn Feed.new(job: Job) -> Feed {
+  Feed { search: Search(job.model, job.service), transcript: Transcript(job) }
+}
 
 // Runs the searches that the client starts, until it's canceled.
 pub fn run_searches() {
@@ -40,18 +58,21 @@ fn wait_for_end(job: Job) {
 
 // Returns when the search is over, or the task is canceled.
 fn stream(job: Job) {
-  var search = in_turn(() => Frozen.of(Search(job.model, job.service))) else return
-  while session.changed().wait_until(() => shared_state.read(Session, state => state.has_room())) {
-    (advanced, progress) = in_turn(() => advance(job, copy search.value)) else return
-    search = advanced
-    ending = ending_of(job, search)
-    shared_state.change(Session, (state, tx) => {
-      state.record(edit tx, job.id, progress)
-      if ending is some(reason) { state.end(edit tx, job.id, reason) }
-    })
-
-    if ending is not none { return }
+  var feed = in_turn(() => Frozen.of(Feed(job))) else return
+  while not feed.transcript.has_ended and wait_for_room() {
+    (advanced, lines) = in_turn(() => advance(copy feed.value)) else return
+    feed = advanced
+    report(feed.transcript, lines)
   }
+}
+
+// Returns false if the task is canceled.
+fn wait_for_room() -> Bool {
+  session.changed().wait_until(() => shared_state.read(Session, state => state.has_room()))
+}
+
+fn report(transcript: Transcript, lines: Str) {
+  shared_state.change(Session, (state, tx) => state.record(edit tx, transcript, lines))
 }
 
 // Waits for a turn, and does `work` on a helper thread. Returns none if the task is canceled.
@@ -61,30 +82,62 @@ fn in_turn<T: Copy + Owned>(work: pure fn() -> T) -> T? {
   try slots.run_when_free("searches", () => threads, forever, () => cores.compute(work))
 }
 
-fn advance(job: Job, take search: Search) -> (Frozen<Search>, Progress) {
-  visits_per_step = job.model.pieces.sum(piece => 1 + piece.needs.size)
-  var lines = ""
-  for _ in 0..visits_per_turn.ceil_div(visits_per_step) {
-    before = finished_size(job, search)
-    if search.step() is some(members) {
-      lines.add(protocol.found_line(job.id, job.model.names(members)))
-    }
+// Takes one turn of a search. Returns it as it is afterward, and the lines to send.
+fn advance(take feed: Feed) -> (Frozen<Feed>, Text) {
+  require not feed.transcript.has_ended
+  claim never panics
+  claim terminates
 
-    after = finished_size(job, search)
-    if after > before { lines.add(protocol.finished_line(job.id, after)) }
-    if ending_of(job, search) is not none or lines.size >= output_per_turn { break }
+  // The lines are just those that were added to the transcript, and the search has got further.
+  claim result.0.transcript.continues(old feed.transcript, result.1)
+  claim 0 <= result.0.search.steps_left() < (old feed).search.steps_left()
+
+  visits_per_step = feed.transcript.job.model.pieces.sum(piece => 1 + piece.needs.size)
+  var lines = ""
+  for steps in 0..visits_per_turn.ceil_div(visits_per_step) {
+    invariant not feed.transcript.has_ended
+      and feed.transcript.continues(old feed.transcript, lines)
+    invariant 0 <= feed.search.steps_left() <= (old feed).search.steps_left() - steps
+
+    lines.add(feed.step())
+    if feed.transcript.has_ended or lines.size >= output_per_turn { break }
   }
 
-  progress = Progress { lines, finished_size: finished_size(job, search) }
-  (Frozen.of(search), progress)
+  (Frozen.of(feed), lines)
+}
+
+fn Feed.step(edit self) -> Text {
+  require not @transcript.has_ended
+  claim never panics
+  claim terminates
+  claim @transcript.continues(old @transcript, result)
+  claim 0 <= @search.steps_left() < (old @search).steps_left()
+
+  limits = @transcript.job.limits
+  var lines = ""
+  if @search.step() is some(members) { lines.add(@transcript.add(:found(members))) }
+
+  size = finished_size(limits, @search)
+  if size > @transcript.finished_size { lines.add(@transcript.add(:finished(size))) }
+  if ending_of(limits, @search) is some(ending) { lines.add(@transcript.add(:ended(ending, size))) }
+  lines
 }
 
 // A search can skip sizes that have no combinations, and so pass the largest that was asked for.
-fn finished_size(job: Job, search: Search) -> Size {
-  min(search.finished_size, job.limits.max_size else search.finished_size)
+fn finished_size(limits: SearchLimits, search: Search) -> Size {
+  claim result <= search.finished_size and limits.allows(result)
+  claim result == search.finished_size or limits.max_size == result
+
+  min(search.finished_size, limits.max_size else search.finished_size)
 }
 
-fn ending_of(job: Job, search: Search) -> Ending? {
+fn ending_of(limits: SearchLimits, search: Search) -> Ending? {
+  // A search goes on just while there may be more to find, of a size that was asked for.
+  claim (result is none) == (not search.is_complete and limits.allows(search.finished_size + 1))
+  claim if result is some(ending) {
+    ending == if search.is_complete { :complete } else { :size_limit }
+  }
+
   if search.is_complete { return :complete }
-  if job.limits.max_size == some(finished_size(job, search)) { :size_limit } else { none }
+  if limits.max_size == some(finished_size(limits, search)) { :size_limit } else { none }
 }

@@ -70,3 +70,11 @@ pub proof fn Model.effect_grows(self, fewer: [Bool], more: [Bool]) {
   @effect_is_settled(more)  // Both are settled, so they can be compared a piece at a time.
   @settled_grows(fewer, @effect(fewer), more, @effect(more), more.size)
 }
+
+pub proof fn Model.nothing_stops_nothing(self, service: Int) {
+  claim every combination: List<Bool> {
+    if @is_minimal(combination, service) { size_of(combination) > 0 }
+  } by {
+    if size_of(combination) == 0 { @settled_is_effect(combination, combination) }
+  }
+}

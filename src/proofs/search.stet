@@ -48,7 +48,7 @@ proof fn splitting_keeps_ahead(whole: Branch, half: Branch, assumption: Assumpti
 
 // A bound on the steps that a search has still to take. It's far too large to say how long they
 // are.
-spec fn Search.steps_left(self) -> Int {
+pub spec fn Search.steps_left(self) -> Int {
   if @is_complete { return 0 }
   later_passes = size_bound - (@finished_size + 1)
   branches_left(@branch) + later_passes * tree_size(@branch.fact_count())
@@ -77,14 +77,6 @@ spec fn size_of_second_halves(assumptions: [Assumption], height: Int) -> Int {
 }
 
 // ## What's known of a branch's minimal combinations
-
-proof fn nothing_stops_nothing(model: Model, combination: [Bool], service: Int) {
-  claim if model.is_minimal(combination, service) { size_of(combination) > 0 }
-
-  if model.is_minimal(combination, service) and size_of(combination) == 0 {
-    model.settled_is_effect(combination, combination)
-  }
-}
 
 // No smaller part of a minimal combination stops the service.
 proof fn minimal_has_no_smaller(model: Model, part: [Bool], combination: [Bool], service: Int) {

@@ -1,0 +1,99 @@
+// All that one search has told its client. A line can only be added if it's true, so these claims
+// are rules 1 to 5 of NOTES.md, wherever the search is cut off.
+import ./model { lists_members, Model, PieceId, size_of }
+import ./protocol { Ending, SearchId, SearchLimits }
+
+pub data Job { id: SearchId, model: Frozen<Model>, service: PieceId, limits: SearchLimits }
+
+pub type Line = found(List<PieceId>) | finished(Size) | ended(Ending, finished_size: Size)
+
+pub type Transcript {
+  pub readonly job: Job,
+  pub readonly finished_size: Size = 0,
+  pub readonly has_ended: Bool = false,
+  pub readonly lines: ProofOnly<List<Line>> = proof_only([]),
+  texts: ProofOnly<List<Text>> = proof_only([]),
+}
+  claim every at, line in @lines { line.may_follow(@lines[..at], @job) }
+  claim @job.is_finished(@lines, @finished_size)
+
+  // Nothing comes after `ended`.
+  claim every at, line in @lines {
+    (line is :ended(_, _)) == (@has_ended and at == @lines.size - 1)
+  }
+
+  claim @texts.size == @lines.size and every at, line in @lines { @texts[at] == line.text(@job) }
+
+pub fn Transcript.new(job: Job) -> Transcript {
+  claim identical(result.job, job) and result.finished_size == 0 and not result.has_ended
+  claim result.lines.is_empty() and result.text().is_empty()
+
+  prove job.is_finished([], 0) by { job.model.nothing_stops_nothing(job.service) }
+  Transcript { job }
+}
+
+// Returns the text to send.
+pub fn Transcript.add(edit self, line: Line) -> Text {
+  proved require not @has_ended and line.may_follow(@lines, @job)
+  claim never panics
+  claim @lines == old @lines + [line] and @continues(old self, result)
+  claim @has_ended == (line is :ended(_, _))
+  claim @finished_size == if line is :finished(size) { size } else { old @finished_size }
+
+  text = line.text(@job)
+  if line is :finished(size) { @finished_size = size }
+  @has_ended = line is :ended(_, _)
+  @lines = proof_only(@lines + [line])
+  @texts = proof_only(@texts + [text])
+  text
+}
+
+pub fn Line.text(self, job: Job) -> Text {
+  match self {
+    :found(members) => protocol.found_line(job.id, job.model.names(members))
+    :finished(size) => protocol.finished_line(job.id, size)
+    :ended(ending, size) => protocol.ended_line(job.id, ending, size)
+  }
+}
+
+// ## What the lines mean
+
+pub spec fn Line.may_follow(self, earlier: [Line], job: Job) -> Bool {
+  match self {
+    // It's minimal and new, no larger than was asked for, and all the smaller ones came before it.
+    :found(members) => job.limits.allows(members.size)
+      and job.has_all_up_to(earlier, members.size - 1)
+      and any combination: List<Bool> {
+        lists_members(members, combination) and job.is_missing(earlier, combination)
+      }
+    :ended(:complete, _) => every combination: List<Bool> {
+      not job.is_missing(earlier, combination)
+    }
+    :ended(:size_limit, size) => job.is_finished(earlier, size) and job.limits.max_size == size
+    :ended(_, size) | :finished(size) => job.is_finished(earlier, size)
+  }
+}
+
+// Whether a combination is minimal, and none of the lines gives it.
+pub spec fn Job.is_missing(self, lines: [Line], combination: [Bool]) -> Bool {
+  @model.is_minimal(combination, @service) and every line in lines {
+    if line is :found(members) { not lists_members(members, combination) }
+  }
+}
+
+spec fn Job.has_all_up_to(self, lines: [Line], size: Int) -> Bool {
+  every combination: List<Bool> {
+    if @is_missing(lines, combination) { size_of(combination) > size }
+  }
+}
+
+spec fn Job.is_finished(self, lines: [Line], size: Int) -> Bool {
+  @has_all_up_to(lines, size) and @limits.allows(size)
+}
+
+pub spec fn Transcript.text(self) -> [u8] { @texts.flat_map(text => text.bytes) }
+
+// Whether this is an earlier transcript of the same search, with some text added.
+pub spec fn Transcript.continues(self, earlier: Transcript, added: Str) -> Bool {
+  identical(@job, earlier.job) and @text() == earlier.text() + added
+}
