@@ -9,12 +9,17 @@ import tasks
 import server/listener
 import server/saved_state
 import ./catalog { database }
+import ./session
 import ./talk
+import ./worker
 
 data Options is cli.Cli {
   port: net.Port,  // where to listen, on this machine
   data: cli.File,  // the folder that holds the uploaded models
 }
+
+// A search's lines only reach its session by the loop that's proved to keep them in order.
+claim never uses session.State.record except [worker.stream]
 
 fn main() {
   system.private_file_modes()  // so that this machine's other users can't read what it saves

@@ -22,7 +22,16 @@ pub type State {
   outbox: Text = "",
 }
   claim every id, search in @running {
-    search.transcript.job.id == id and not search.transcript.has_ended
+    search.transcript.job.id == id and not search.transcript.has_ended and id <= @last_id
+  }
+
+  // A line only leaves the outbox by being taken to be sent.
+  claim every method except [take_output] { (old @outbox).bytes.is_prefix_of(@outbox.bytes) }
+
+  // A search that has ended stays ended, and its id isn't used again.
+  claim every method {
+    @last_id >= old @last_id
+      and every id, _ in @running { (old @running).has(id) or id > old @last_id }
   }
 
 pub shared port Session = SharedState<State>
@@ -45,6 +54,16 @@ pub fn State.start(
   service: PieceId,
   limits: SearchLimits,
 ) -> SearchId {
+  claim fails == (old @running.size >= max_searches)
+  claim if succeeds {
+    not (old self).is_running(result)
+      and @changes_only(old self, result)
+      and @outbox == old @outbox
+      and @running.get(result) is some(search)
+      and not search.has_worker
+      and identical(search.transcript, Transcript(Job { id: result, model, service, limits }))
+  }
+
   if @running.size >= max_searches { fail Refusal.too_many_searches }
   @last_id += 1
   job = Job { id: @last_id, model, service, limits }
@@ -55,6 +74,17 @@ pub fn State.start(
 
 // Gives a worker a search that has none yet.
 pub fn State.assign_job(edit self) -> Job? {
+  claim if result is some(job) {
+    @changes_only(old self, job.id)
+      and @outbox == old @outbox
+      and (old @running).get(job.id) is some(search)
+      and identical(search.transcript.job, job)
+      and not search.has_worker
+      and identical(@running.get(job.id), some(Running { ..search, has_worker: true }))
+  } else {
+    identical(self, old self) and every _, search in @running { search.has_worker }
+  }
+
   for _, edit search in @running {
     if not replace(edit search.has_worker, true) { return search.transcript.job }
   }
@@ -65,6 +95,18 @@ pub fn State.assign_job(edit self) -> Job? {
 // Takes the lines of a search's latest turn, and its transcript as it was after them. A turn that
 // comes after its search has ended is dropped.
 pub fn State.record(edit self, edit tx: Tx, transcript: Transcript, lines: Str) {
+  spec id = transcript.job.id
+  claim if (old self).is_running(id) {
+    @changes_only(old self, id)
+      and @outbox == old @outbox + lines
+      and @is_running(id) == not transcript.has_ended
+      and if @running.get(id) is some(search) {
+        identical(search, Running { ..(old @running)[id], transcript })
+      }
+  } else {
+    identical(self, old self)
+  }
+
   edit search = @running.get(transcript.job.id) else return
   search.transcript = transcript
   if transcript.has_ended { @running.swap_remove(transcript.job.id) }
@@ -75,6 +117,14 @@ pub fn State.record(edit self, edit tx: Tx, transcript: Transcript, lines: Str) 
 // Interrupts a search. Returns false if it had ended already.
 pub fn State.end(edit self, edit tx: Tx, id: SearchId, ending: Ending) -> ignorable Bool {
   proved require ending is :timed_out | :canceled | :closing
+  claim result == (old self).is_running(id) and not @is_running(id) and @changes_only(old self, id)
+
+  // Its last line gives the size that its transcript had finished.
+  claim if (old @running).get(id) is some(search) {
+    @outbox == old @outbox + protocol.ended_line(id, ending, search.transcript.finished_size)
+  } else {
+    @outbox == old @outbox
+  }
 
   var search = @running.swap_remove(id) else return false
   @outbox.add(search.transcript.add(:ended(ending, search.transcript.finished_size)))
@@ -83,10 +133,28 @@ pub fn State.end(edit self, edit tx: Tx, id: SearchId, ending: Ending) -> ignora
 }
 
 pub fn State.end_all(edit self, edit tx: Tx) {
-  for id in @running.keys().sorted() { @end(edit tx, id, :closing) }
+  claim every id: SearchId { not @is_running(id) }
+
+  ids = @running.keys().sorted()
+  for at, id in ids {
+    invariant every each: SearchId {
+      if @is_running(each) { ids[at..].has(each) }
+    }
+
+    @end(edit tx, id, :closing)
+  }
 }
 
 pub fn State.take_output(edit self, edit tx: Tx) -> Text {
+  claim result == old @outbox and @outbox.is_empty() and identical(@running, old @running)
+
   if not @has_room() { tx.wake_all(@changed) }
   replace(edit @outbox, "")
+}
+
+// Whether every other search is as it was.
+spec fn State.changes_only(self, before: State, id: SearchId) -> Bool {
+  every other: SearchId {
+    other == id or identical(@running.get(other), before.running.get(other))
+  }
 }

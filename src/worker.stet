@@ -28,6 +28,8 @@ type Feed { search: Search, transcript: Transcript }
   claim @transcript.has_ended == (ending_of(@transcript.job.limits, @search) is not none)
 
 fn Feed.new(job: Job) -> Feed {
+  claim identical(result.transcript, Transcript(job))
+
   Feed { search: Search(job.model, job.service), transcript: Transcript(job) }
 }
 
@@ -58,12 +60,44 @@ fn wait_for_end(job: Job) {
 
 // Returns when the search is over, or the task is canceled.
 fn stream(job: Job) {
-  var feed = in_turn(() => Frozen.of(Feed(job))) else return
+  // Each report carries on from the one before, so no turn's lines are skipped or sent twice.
+  claim before report(transcript, lines) {
+    if report called {
+      last report(previous, _) returned _ and transcript.continues(previous, lines)
+    } else {
+      transcript.continues(Transcript(job), lines)
+    }
+  }
+
+  var feed = first_turn(job) else return
   while not feed.transcript.has_ended and wait_for_room() {
-    (advanced, lines) = in_turn(() => advance(copy feed.value)) else return
+    invariant if report called {
+      last report(previous, _) returned _ and identical(previous, feed.transcript)
+    } else {
+      identical(feed.transcript.job, job) and feed.transcript.text().is_empty()
+    }
+
+    (advanced, lines) = next_turn(feed) else return
+    prove advanced.transcript.continues(feed.transcript, lines)
     feed = advanced
     report(feed.transcript, lines)
   }
+}
+
+fn first_turn(job: Job) -> Frozen<Feed>? {
+  claim if result is some(feed) {
+    identical(feed.transcript.job, job) and feed.transcript.text().is_empty()
+  }
+
+  in_turn(() => Frozen.of(Feed(job)))
+}
+
+fn next_turn(feed: Frozen<Feed>) -> (Frozen<Feed>, Text)? {
+  claim if result is some((advanced, lines)) {
+    advanced.transcript.continues(feed.transcript, lines)
+  }
+
+  in_turn(() => advance(copy feed.value))
 }
 
 // Returns false if the task is canceled.
