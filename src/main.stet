@@ -18,8 +18,9 @@ data Options is cli.Cli {
   data: cli.File,  // the folder that holds the uploaded models
 }
 
-// A search's lines only reach its session by the loop that's proved to keep them in order.
+// A search's lines only enter and leave its session by the functions that are proved to lose none.
 claim never uses session.State.record except [worker.stream]
+claim never uses session.State.take_output except [talk.send_search_lines]
 
 fn main() {
   system.private_file_modes()  // so that this machine's other users can't read what it saves

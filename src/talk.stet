@@ -26,6 +26,13 @@ pub const options: listener.Options = listener.Options {
 }
 
 pub fn handle_connection(edit connection: listener.Connection) {
+  // Nothing is sent after a write that failed, so no line counts one that was lost.
+  claim before listener.Connection.send_while_reading(_, _, _) {
+    listener.Connection.send_while_reading never failed
+  }
+
+  claim never uses listener.Connection.send except [send]
+
   with Session = session.new() {
     tasks.cancel_when(() => serve_requests(edit connection), worker.run_searches) catch reason {
       if reason is not :aborted { as_cleanup(() => end_searches(edit connection)) }
@@ -39,12 +46,16 @@ pub fn handle_connection(edit connection: listener.Connection) {
 
 // Tells the client how far each search got, before its connection closes.
 fn end_searches(edit connection: listener.Connection) {
+  claim if listener.Connection.send_while_reading failed _ { fails :aborted }
+
   shared_state.change(Session, (state, tx) => state.end_all(edit tx))
   send_search_lines(edit connection)
 }
 
 // Returns if the client sends a line that isn't a command.
 fn serve_requests(edit connection: listener.Connection) {
+  claim if listener.Connection.send_while_reading failed _ { fails :aborted }
+
   loop {
     line = read_line(edit connection)
     if line.is_blank() { continue }
@@ -103,9 +114,24 @@ fn read_line(edit connection: listener.Connection) -> Text {
 }
 
 fn send_search_lines(edit connection: listener.Connection) {
-  lines = shared_state.change(Session, (state, tx) => state.take_output(edit tx))
+  claim if listener.Connection.send_while_reading failed _ { fails :aborted }
+
+  // What's taken from the session is written, whole and once.
+  claim take_lines.calls.size == 1 and listener.Connection.send_while_reading.calls.size <= 1
+  claim if succeeds {
+    after take_lines() returned lines {
+      lines.is_empty()
+        or any listener.Connection.send_while_reading(_, sent, _) returned _ { sent == lines }
+    }
+  }
+
+  lines = take_lines()
   if not lines.is_empty() { send(edit connection, lines) }
   connection.mark_idle()  // All that was sent is whole, so a shutdown needn't wait.
+}
+
+fn take_lines() -> Text {
+  shared_state.change(Session, (state, tx) => state.take_output(edit tx))
 }
 
 // A client may write a whole upload before it reads again, so this reads while it waits to write.
