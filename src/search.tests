@@ -42,22 +42,35 @@ test "a component that only matters when the service is already down is in no co
 
 expect combinations("component s") == ["s"]
 
-fn expect_plain_answers(plain: Sketch) {
-  expected = plain.combinations().sorted()
+fn expect_plain_answers(plain: Sketch, expected: [List<Text>]) {
   var search = start(plain.source(), plain.service()), found = List<List<Text>>()
   while not search.is_complete {
+    size_before = search.finished_size
     if search.step() is some(members) { found.push(search.names(members)) }
 
-    // This is what the search would claim if it were interrupted here.
-    expect expected.all(members => members.size > search.finished_size or found.has(members))
+    // This is what the search would claim if it were interrupted from here on.
+    if search.finished_size != size_before {
+      expect found.sorted()
+        == expected.filter(members => members.size <= search.finished_size).sorted()
+    }
   }
 
   expect found.is_sorted_by(members => members.size)
-  expect found.sorted() == expected
+  expect found.sorted() == expected.sorted()
 }
 
 test "a search finds just what trying every outage finds, smallest first" (seed: u64) {
-  for offset in 0..20 { expect_plain_answers(Sketch(seed *% 20 +% u64(offset))) }
+  for offset in 0..20 {
+    plain = Sketch(seed *% 20 +% u64(offset))
+    expect_plain_answers(plain, plain.combinations())
+  }
+}
+
+test "a search of a model with dozens of components finds just the plain account's combinations" (
+  seed: u64,
+) {
+  (plain, expected) = sketch.large_with_combinations(seed, 50)
+  expect_plain_answers(plain, expected)
 }
 
 // ## Effort

@@ -1,4 +1,4 @@
-// Small random models, and a slow and obvious account of them that shares no code with the server.
+// Random models, and a slow and obvious account of them that shares no code with the server.
 import random
 
 pub type Amount = all | any | at_least(Int)
@@ -7,13 +7,25 @@ pub data Part { can_break: Bool, amount: Amount, needs: List<Int> }
 // Part i is named "p{i}", and needs only earlier parts. The last one is the service.
 pub data Sketch { parts: List<Part> }
 
-pub fn Sketch.new(seed: u64) -> Sketch {
+// Returns a model that's small enough to try all of its outages.
+pub fn Sketch.new(seed: u64) -> Sketch { draw(seed, least: 1, spread: 7, max_components: 9) }
+
+// Returns a model of up to 64 parts, with 10 to 40 components. Its service has two copies, which
+// multiplies the combinations.
+fn Sketch.large(seed: u64) -> Sketch {
+  var plain = draw(seed, least: 9, spread: 23, max_components: 40)
+  count = plain.parts.size
+  plain.parts.push(Part { can_break: false, amount: :any, needs: [count - 2, count - 1] })
+  plain
+}
+
+fn draw(seed: u64, least: Int, spread: Int, max_components: Int) -> Sketch {
   var rng = random.new(seed), parts = List<Part>()
-  for _ in 0..2 + rng.below(7) {
+  for _ in 0..=least + rng.below(spread) {
     parts.push(Part { can_break: true, amount: :all, needs: [] })
   }
 
-  for _ in 0..1 + rng.below(7) {
+  for _ in 0..least + rng.below(spread) {
     var needs = List.filled_by(parts.size, i => Int(i))
     rng.shuffle(edit needs)
 
@@ -29,7 +41,7 @@ pub fn Sketch.new(seed: u64) -> Sketch {
       else => :at_least(1 + rng.below(needs.size))
     }
 
-    can_break = rng.below(3) == 0 and parts.count(part => part.can_break) < 9
+    can_break = rng.below(3) == 0 and parts.count(part => part.can_break) < max_components
     parts.push(Part { can_break, amount, needs })
   }
 
@@ -103,4 +115,65 @@ pub fn Sketch.combinations(self) -> List<List<Text>> {
   @outages()
     .filter(broken => @is_stopped_by(broken) and @single_repairs(broken) == broken)
     .map(broken => names(broken))
+}
+
+// ## Larger models
+// These have too many outages to try, so each part's combinations are built from those of its
+// needs. A combination has a bit for each of its members.
+
+const max_ways = 4_000
+
+// Returns none if some part has too many combinations to list quickly.
+pub fn Sketch.built_combinations(self) -> List<List<Text>>? {
+  var ways = List<List<u64>>()
+  for i, part in @parts {
+    enough = match part.amount {
+      :all => 1
+      :any => part.needs.size
+      :at_least(count) => part.needs.size - count + 1
+    }
+
+    ways.push(try ways_to_lose(enough, part.needs.map(need => ways[need])))
+    if part.can_break { ways[i].push(1 << i) }
+  }
+
+  all_parts = List.filled_by(@parts.size, i => Int(i))
+  ways[ways.size - 1].map(bits => names(all_parts.filter(i => ((bits >> i) & 1) == 1)))
+}
+
+// Returns the minimal ways to lose `count` needs, given the ways to lose each.
+fn ways_to_lose(count: Int, needs: [List<u64>]) -> List<u64>? {
+  if count == 0 { return [0] }
+  if count > needs.size { return [] }
+
+  var ways = try ways_to_lose(count, needs[1..])
+  for others in try ways_to_lose(count - 1, needs[1..]) {
+    ways += needs[0].map(first => first | others)
+    if ways.size > max_ways { return none }
+  }
+
+  // A part of a combination is a smaller number, so it comes first.
+  var minimal = List<u64>()
+  for way in ways.sorted() {
+    if not minimal.any(smaller => (smaller & way) == smaller) { minimal.push(way) }
+  }
+
+  minimal
+}
+
+// Returns a large model and all its combinations, which have at least `members` members in all.
+pub fn large_with_combinations(seed: u64, members: Int) -> (Sketch, List<List<Text>>) {
+  var rng = random.new(seed)
+  loop {
+    plain = Sketch.large(u64(rng.below(1 << 50)))
+    if plain.built_combinations() is some(all) and all.sum(each => each.size) >= members {
+      return (plain, all)
+    }
+  }
+}
+
+test "building combinations gives the same ones as trying every outage" (seed: u64) {
+  plain = Sketch(seed)
+  expect plain.built_combinations() is some(built)
+    and built.sorted() == plain.combinations().sorted()
 }
