@@ -1,0 +1,155 @@
+// These tests interrupt long searches of random models, on the real main, and compare all that the
+// client is told with the plain account. The client reads just as many bytes as it chooses.
+import net
+import tasks
+import server/scenarios { send_sigterm, wait }
+import ./main
+import ./sketch
+
+with scenarios
+
+// Work takes no time here, so names are padded to make a search wait for its client.
+const padding: Text = "_".repeat(60)
+
+type Client {
+  socket: net.Conn,
+  service: Text,
+  combinations: List<List<Text>>,  // what the plain account gives for the uploaded model
+  received: List<u8> = [],
+}
+
+// Runs a scenario with a client that has uploaded a model with at least this much to report.
+fn with_client(seed: u64, members: Int, scenario: fn(edit Client)) {
+  (plain, combinations) = sketch.large_with_combinations(seed, members)
+  scenarios.run(main.main, settings: ["--port", "8090", "--data", "data"], () => {
+    socket = net.connect("127.0.0.1", 8090) catch e { panic("{e}") }
+    var client = Client { socket, service: padding + plain.service(), combinations }
+    client.send("upload random{plain.source().replace(" p", " {padding}p")}\nend")
+    client.read()
+    expect replace(edit client.received, []) == "saved {plain.parts.size}\n"
+    scenario(edit client)
+  })
+}
+
+fn Client.send(self, request: Str) { expect Net.write(@socket, "{request}\n") is :sent }
+
+fn Client.search(self, max_size: Int? = none, seconds: Int = 50) {
+  size: Text = if max_size is some(limit) { "size {limit}" } else { "" }
+  @send("search random {@service} seconds {seconds} {size}")
+}
+
+// Reads this many bytes, or fewer if the server goes quiet.
+fn Client.read(edit self, count: Int = 1 << 30) {
+  goal = @received.size + count
+  while @received.size < goal {
+    result =
+      tasks.limit_waits(100ms, () => Net.read(@socket, edit @received, goal - @received.size))
+    if result is not :ok(_) { return }
+  }
+}
+
+fn Client.read_through_shutdown(edit self) {
+  _ = tasks.all(() => {
+    wait(100ms)
+    @read()
+  }, send_sigterm)
+}
+
+// Checks each of a search's lines against the plain account, and returns why it ended.
+fn Client.checked_ending(self, id: Int, max_size: Int? = none) -> Text? {
+  text = @received.utf8_lossy().replace(padding, "")
+  (whole_lines, _) = text.cut_last('\n')
+  var missing = Set.of(@combinations), finished = 0, ending: Text? = none
+  for line in whole_lines.lines() {
+    words = line.words().map(word => copy word)
+    if words.get(1) != "{id}" or words[0] is "started" | "canceling" { continue }
+
+    expect ending is none
+    if words[0] == "found" {
+      expect missing.swap_remove(words[2..]) and words[2..].size == finished + 1
+      expect max_size != finished
+    } else if line == "ended {id} complete" {
+      expect missing.is_empty()
+    } else if words[0] == "ended" {
+      expect line == "ended {id} {words[2]} finished {finished}"
+    } else {
+      size = words[2].to_int() else panic("no size in {line}")
+      expect line == "finished {id} {size}" and size > finished
+      finished = size
+      expect missing.all(members => members.size > finished)
+        and finished <= (max_size else finished)
+    }
+
+    if words[0] == "ended" { ending = words[2] }
+  }
+
+  if ending == "size_limit" { expect max_size == finished }
+  ending
+}
+
+table Cut    | ending: Str {
+  cancel     | "canceled"
+  time_limit | "timed_out"
+  bad_line   | "closing"
+  shutdown   | "closing"
+}
+
+// The socket and the server's buffers hold about 4,000 members, so with this many, a search is
+// still running after its client has read `Reading` bytes.
+const long_search = 8_000
+type Reading = Int where 0 <= it <= 250_000
+
+test "wherever a search is cut off, its lines agree with the plain account" (
+  seed: u64,
+  reading: Reading,
+  cut: Cut,
+) {
+  with_client(seed, long_search, (edit client) => {
+    client.search(seconds: 5)
+    client.read(reading)
+    match cut {
+      :cancel => client.send("cancel 1")
+      :time_limit => wait(6s)
+      :bad_line => client.send("quit")
+      :shutdown => client.read_through_shutdown()
+    }
+
+    client.read()
+    expect client.checked_ending(1) == cut.ending
+  })
+}
+
+type OneOfThree = Int where 1 <= it <= 3
+
+test "when long searches share a connection, canceling one takes nothing from the others" (
+  seed: u64,
+  reading: Reading,
+  canceled: OneOfThree,
+) {
+  with_client(seed, long_search, (edit client) => {
+    for _ in 1..=3 { client.search() }
+    client.read(reading)
+    client.send("cancel {canceled}")
+    client.search()  // This may get the canceled search's worker.
+    client.read()
+    for id in 1..=4 {
+      expect client.checked_ending(id) == if id == canceled { "canceled" } else { "complete" }
+    }
+  })
+}
+
+type MaxSize = Int where 1 <= it <= 12
+
+test "a search with a size limit gives every combination of up to that size, and no others" (
+  seed: u64,
+  max_size: MaxSize,
+) {
+  with_client(seed, 50, (edit client) => {
+    client.search(max_size)
+    client.read()
+    ending = client.checked_ending(1, max_size)
+
+    // It may reach the limit before it learns that there are no larger ones.
+    expect ending == "size_limit" or ending == "complete"
+  })
+}
