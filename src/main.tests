@@ -63,6 +63,30 @@ test "a shutdown doesn't wait for an idle client" {
   })
 }
 
+test "a client is dropped after 70 minutes without a request, and no sooner" {
+  with_server(() => {
+    for _ in 0..2 {
+      expect send("ann", "models") == "ok 0"
+      wait(69m)
+      expect receive("ann") == ""
+    }
+
+    wait(1m)
+    reply = write_bytes("ann", "", 1s)
+    expect reply.bytes() == "bye idle\n" and reply.is_closed()
+  })
+}
+
+test "a client that leaves a line unfinished for a minute is dropped, and the line isn't run" {
+  with_server(() => {
+    expect upload("ann", "shop", "component a") == "saved 1"
+    expect write_bytes("ann", "delete shop", 59s).bytes().is_empty()
+    reply = write_bytes("ann", "", 2s)
+    expect reply.bytes() == "bye idle\n" and reply.is_closed()
+    expect send("bo", "models") == "ok 1\nshop"
+  })
+}
+
 // ## Models
 
 test "clients share the models, and can replace and delete them" {
@@ -125,6 +149,37 @@ test "whatever fails, an upload is saved whole or not at all, and a confirmed on
     was_saved = shown == "ok 2\ncomponent b\ncomponent c" and reply != "error not_saved"
     was_dropped = shown == "ok 1\ncomponent a" and reply != "saved 2"
     expect was_saved or was_dropped
+  })
+}
+
+test "whatever fails, a confirmed delete is kept, and takes no other model with it" {
+  with_server(() => {
+    for name in ["mail", "shop"] { expect upload("ann", name, "component a") == "saved 1" }
+    reply = simulate(() => send("ann", "delete shop"))
+    power_loss()
+    start([])
+
+    listed = send("bo", "models")
+    was_deleted = listed == "ok 1\nmail" and reply is "deleted" | "error maybe_saved" | ""
+    was_kept =
+      listed == "ok 2\nmail\nshop" and reply is "error not_saved" | "error maybe_saved" | ""
+    expect was_deleted or was_kept
+  })
+}
+
+test "a change isn't confirmed until a slow disk has it" {
+  (request, reply, listed) = each(
+    ("delete shop", "deleted", "ok 0"),
+    ("upload mail\ncomponent b\nend", "saved 1", "ok 2\nmail\nshop"),
+  )
+  with_server(() => {
+    expect upload("ann", "shop", "component a") == "saved 1"
+    set_disk_fault(:slow(2s))
+    expect send("ann", request) == reply
+    power_loss()
+    set_disk_fault(:ok)
+    start([])
+    expect send("bo", "models") == listed
   })
 }
 

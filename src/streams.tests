@@ -16,6 +16,7 @@ type Client {
   service: Text,
   combinations: List<List<Text>>,  // what the plain account gives for the uploaded model
   received: List<u8> = [],
+  is_closed: Bool = false,
 }
 
 // Runs a scenario with a client that has uploaded a model with at least this much to report.
@@ -44,6 +45,7 @@ fn Client.read(edit self, count: Int = 1 << 30) {
   while @received.size < goal {
     result =
       tasks.limit_waits(100ms, () => Net.read(@socket, edit @received, goal - @received.size))
+    if result is :closed | :malformed { @is_closed = true }
     if result is not :ok(_) { return }
   }
 }
@@ -151,5 +153,34 @@ test "a search with a size limit gives every combination of up to that size, and
 
     // It may reach the limit before it learns that there are no larger ones.
     expect ending == "size_limit" or ending == "complete"
+  })
+}
+
+// Lost lines can't be seen in the stream, so what matters is that no later line counts them.
+test "a client that reads nothing for a minute is dropped, and told of no size that it didn't get" {
+  pause = each(59s, 60_100ms, 62s, 5m)
+  seconds = each(30, 600)
+  with_client(u64(each(1..=3)), long_search, (edit client) => {
+    client.search(seconds: seconds)
+    client.read(100_000)  // A reset discards whatever hasn't been read.
+    wait(pause)
+    client.read()
+
+    expect client.is_closed == (pause > 1m)
+    ending: Text = if seconds == 30 { "timed_out" } else { "complete" }
+    expect client.checked_ending(1) == if client.is_closed { none } else { ending }
+    expect client.received.contains("\nfound 1 ") and not client.received.contains("bye")
+  })
+}
+
+test "a search that's given no time limit runs for 60 seconds" {
+  (time, ending) = each((59_500ms, "complete"), (60_500ms, "timed_out"))
+  with_client(1, long_search, (edit client) => {
+    client.send("search random {client.service}")
+    wait(30s)
+    client.read(100_000)  // so that it isn't dropped
+    wait(time - 30s)
+    client.read()
+    expect client.checked_ending(1) == ending
   })
 }

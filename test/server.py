@@ -2,6 +2,7 @@
 """Checks the built server for what a simulation can't show: real sockets, time and size."""
 import itertools
 import os
+import resource
 import socket
 import string
 import subprocess
@@ -13,6 +14,7 @@ MAX_PIECES = 10_000
 MAX_UPLOAD_BYTES = 1 << 20
 MAX_SEARCHES = 8
 MAX_MODELS = 1_000
+FEW_FILES = 128  # The server takes only as many clients as its file descriptors allow.
 
 
 class Client:
@@ -155,19 +157,37 @@ def check_most_models():
     client.upload("wide", ["component s"])
 
 
-def main():
+def check_full_server():
+    """A newcomer is turned away, those who are connected carry on, and a place can be used again."""
+    searcher = Client()
+    assert searcher.ask("search endless s") == "started 1"
+    others = []
+    while (reply := (newcomer := Client()).ask("check endless s")) == "up":
+        others.append(newcomer)
+    assert reply == "bye full", reply
+    assert newcomer.reader.read() == ""
+    assert len(others) >= FEW_FILES // 2
+
+    assert all(client.ask("check endless s") == "up" for client in others)
+    assert searcher.ask("cancel 1") == "canceling 1"
+    assert searcher.read_to_end()[1] == "ended 1 canceled finished 50"
+
+    for client in others:
+        client.socket.shutdown(socket.SHUT_WR)
+        assert client.reader.read() == ""
+    assert Client().ask("check endless s") == "up"
+
+
+def allow_few_files():
+    resource.setrlimit(resource.RLIMIT_NOFILE, (FEW_FILES, FEW_FILES))
+
+
+def run_server(checks, before_start=None):
     command = [os.environ["PROGRAM"], "--port", str(PORT), "--data", "data"]
-    with subprocess.Popen(command, stdout=subprocess.PIPE) as server:
+    with subprocess.Popen(command, stdout=subprocess.PIPE, preexec_fn=before_start) as server:
         try:
             assert server.stdout.readline().startswith(b"listening")
-            for check in [
-                check_time_limit,
-                check_half_close,
-                check_questions_during_many_searches,
-                check_widest_model,
-                check_densest_model,
-                check_most_models,
-            ]:
+            for check in checks:
                 start = time.monotonic()
                 check()
                 print(f"{check.__name__}: {time.monotonic() - start:.1f} s", flush=True)
@@ -177,4 +197,12 @@ def main():
             server.kill()
 
 
-main()
+run_server([
+    check_time_limit,
+    check_half_close,
+    check_questions_during_many_searches,
+    check_widest_model,
+    check_densest_model,
+    check_most_models,
+])
+run_server([check_full_server], before_start=allow_few_files)  # It has the first one's models.
