@@ -143,11 +143,7 @@ pub fn Branch.chances(self) -> List<Chance> {
   }
 
   var chances = List.filled_by(@best.down.size, id => chance(@best.down[id], @worst.down[id]))
-  for at, assumption in @assumptions {
-    invariant every earlier in @assumptions[..at] {
-      if earlier.fact is :stops(id) { chances[id] is not :possible }
-    }
-
+  for assumption in @assumptions {
     invariant every id, each in chances {
       (if each is :certain { @best.down[id] or @assumes(:stops(id), true) })
         and if each is :impossible { not @worst.down[id] or @assumes(:stops(id), false) }

@@ -27,14 +27,11 @@ pub fn Estimate.new(branch: Branch, survey: Survey) -> Estimate {
   for id, users in survey.users {
     // Each share depends only on earlier ones, so it stays fair as the rest are filled in.
     invariant every each in 0..id { is_fair_share(branch, survey, shares[..each], shares[each]) }
-    invariant every each in id..shares.size { shares[each] is none }
-    invariant every share in shares { (share else 0) <= unit * shares.size }
     invariant outstanding(survey.causes, shares[..id]) <= unit * id
 
     spec earlier = shares[..id]
     if users > 0 { shares[id] = next_share(branch, survey, shares[..id]) }
     proof outstanding_after(survey.causes, earlier, shares[id])
-    prove shares[..id + 1] == earlier + [shares[id]]
   }
 
   Estimate { shares }

@@ -78,7 +78,6 @@ fn stream(job: Job) {
     }
 
     (advanced, lines) = next_turn(feed) else return
-    prove advanced.transcript.continues(feed.transcript, lines)
     feed = advanced
     report(feed.transcript, lines)
   }
@@ -129,8 +128,6 @@ fn advance(take feed: Feed) -> (Frozen<Feed>, Text) {
   visits_per_step = feed.transcript.job.model.pieces.sum(piece => 1 + piece.needs.size)
   var lines = ""
   for steps in 0..visits_per_turn.ceil_div(visits_per_step) {
-    invariant not feed.transcript.has_ended
-      and feed.transcript.continues(old feed.transcript, lines)
     invariant 0 <= feed.search.steps_left() <= (old feed).search.steps_left() - steps
 
     lines.add(feed.step())

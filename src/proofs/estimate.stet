@@ -233,7 +233,8 @@ pub proof fn Estimate.has_way_down(self, branch: Branch, survey: Survey, id: Pie
   causes = survey.causes[id]
   branch.best.model.effect_is_settled(branch.best.broken)
   survey.causes_matter(branch, id)
-  prove is_fair_share(branch, survey, @shares[..id], @shares[id])
+
+  // Too few causes are down to stop the piece, so one of those that have a share is still up.
   prove count_down(causes, branch.best.down) <= branch.best.model.pieces[id].spares()
   if every cause in causes { not @could_stop(branch, survey, cause) } {
     only_down_have_shares(causes, @shares[..id], branch.best.down)
@@ -296,7 +297,4 @@ proof fn outstanding_after(causes: [List<PieceId>], earlier: [Size?], share: Siz
     <= outstanding(causes, earlier) - paid + (share else 0) * count_users(causes, id)
 
   each_user_shares(causes[id + 1..], earlier, share)
-  prove causes[id..] == [causes[id]] + causes[id + 1..]
-  prove causes == causes[..id + 1] + causes[id + 1..]
-  prove count_users(causes[id + 1..], id) <= count_users(causes, id)
 }

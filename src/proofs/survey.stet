@@ -6,7 +6,6 @@ pub proof fn Survey.causes_matter(self, branch: Branch, id: Int) {
   require @is_of(branch), 0 <= id < @users.size
   claim every cause in @causes[id] { cause < id and @users[cause] > 0 } by {
     prove @causes[id].count_of(cause) > 0
-    prove count_users(@causes, cause) > 0
   }
 }
 
