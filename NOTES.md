@@ -17,8 +17,10 @@
 ## Other rules
 - A component that's named twice in a `check` counts once.
 - The names on a line are in ASCII order. Combinations of one size come in no promised order.
+- A search that reaches its `size` ends with `complete` if it already knows that there are no larger combinations. So `size_limit` doesn't mean that there are any.
 - A search's id belongs to its connection, and counts from 1. Canceling one that has ended is `error no_such_search`.
 - A search pauses for a client that isn't reading, and its time keeps running. A client that reads nothing for a minute while output is waiting is disconnected.
 - A connection that's reset, as when the server runs out of memory, gets no `ended` line. The last `finished` line still holds.
 - A connection's requests are answered one at a time, so a slow `check` delays what's behind it. One that names thousands of components in the densest model takes seconds.
-- Blank lines between requests are ignored. A line that doesn't begin with a command closes the connection, and so does a line or an upload of over 1 MiB, or 70 minutes without a request.
+- Blank lines between requests are ignored. A line that doesn't begin with a command closes the connection, and so does a line or an upload of over 1 MiB, 70 minutes without a request, or a line that's left unfinished for a minute.
+- The server takes as many clients as its memory and file descriptors allow. The next is told `bye full`, unless it can take the place of one that has sent nothing.

@@ -79,19 +79,34 @@ A search's lines arrive between replies, so you can go on sending requests, and 
 A model may have 10,000 pieces and 1 MiB of text, and the server holds 1,000 models. A connection may run 8 searches at once, each for up to an hour. A search of 200 replicated services on 100 shared hosts finds its 5,000 combinations in well under a second. But the problem is exponential, and many models will finish only their smaller sizes.
 
 ## What's proved
-These hold for every model, once it has been read:
-- Each combination that a search finds stops the service, and repairing any one of its members brings the service back. It lists each member once, however many pieces share it.
-- A search finds smaller combinations first, and none twice.
-- When a search counts a size as finished, it has found every such combination of that size and below. When it's complete, it has found them all.
-- Given the broken components of a `check`, the pieces worked out to be down and the single repairs are exactly right.
+These hold for every model, once it has been read.
 
-The rest is only tested:
-- Reading a model's text, looking up names, and turning those results into replies and lines. Random models are compared with a plain version that tries every outage.
-- That those lines reach the client before the `finished` or `ended` line that counts them, through cancels, time limits, slow readers and shutdowns.
-- That a search makes progress, ends and doesn't panic.
-- That questions are answered during searches, that a search keeps its version of a model, and that saved models survive crashes.
+**What a search says**
+- Each combination in a `found` line stops the service, and repairing any one of its members brings the service back. It lists each member once, however many pieces share it.
+- Smaller combinations come first, none comes twice, and none is larger than the `size` that you asked for.
+- A line that says `finished N` comes after every combination of N or fewer, wherever the search is cut off. One that says `complete` comes after them all, and nothing follows `ended`.
+- Each step of a search ends, doesn't panic, and brings it nearer to being complete. That says nothing useful about how long it takes, and memory can still run out.
+
+**The way to the client,** a stage at a time
+- A worker hands over its search's lines in order, skipping and repeating none.
+- The connection queues all that it's handed until that search has ended, and nothing afterward. Ending one search leaves the others as they were.
+- What's taken from the queue is written whole, unless the write fails. After a failed write, no reply or line of a search is sent.
+
+**Checks**
+- A name finds the piece that has that name, and a model keeps each piece as it was added.
+- A `check` gives the right `up` or `down` for the names in it, with just the right single repairs. It refuses a name only if it's unknown, or is said to be broken and isn't a component. Working out the answer ends, and doesn't panic.
+
+The proofs take Stet's libraries on trust, and assume that the functions which spell out a line return.
+
+## What's only tested
+- Reading a request or a model's text, and spelling out replies and lines. Random models are compared with a plain version. With up to 9 components it tries every outage, and with up to 40 it builds each piece's combinations from those of its needs.
+- That the three stages, which run in different tasks, are joined up and keep moving. Long searches are cut at random points by cancels, time limits, bad lines and shutdowns, and one is canceled among several on a connection. Each of their lines is compared with the plain version.
+- The time limits, and what happens to a client that's idle, stops reading, or finds the server full.
+- That questions are answered during searches, that a search keeps its version of a model, and that a confirmed upload or delete survives a crash.
+
+A model's reader has to add each piece under a new name, after those that it needs, and with none of them twice. That's checked on every call.
 
 ## The code
 - **model** says what a model means, **model_text** reads one, and **outage** works out what's down.
 - **search** walks a tree of assumptions, once for each size. In each **branch**, a **survey** finds what still matters, an **estimate** bounds the size, and **choice** picks what to assume next. Their lemmas are in src/proofs.
-- **talk** serves a connection, with **protocol**, **commands** and the saved **catalog**. A **session** holds its searches, and **worker** runs them on helper threads.
+- **talk** serves a connection, with **protocol**, **commands** and the saved **catalog**. A **session** holds its searches, and **worker** runs them on helper threads. Each has a **transcript**, which makes its lines and says when one is true.

@@ -31,6 +31,7 @@ pub fn handle_connection(edit connection: listener.Connection) {
     listener.Connection.send_while_reading never failed
   }
 
+  // The listener's other way to send would get around that claim.
   claim never uses listener.Connection.send except [send]
 
   with Session = session.new() {

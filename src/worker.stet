@@ -137,6 +137,7 @@ fn advance(take feed: Feed) -> (Frozen<Feed>, Text) {
   (Frozen.of(feed), lines)
 }
 
+// Examines one branch, and returns the lines that this gives rise to.
 fn Feed.step(edit self) -> Text {
   require not @transcript.has_ended
   claim never panics
