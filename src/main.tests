@@ -3,6 +3,7 @@ import random
 import tasks
 import server/scenarios {
   checkpoint, close, power_loss, send_sigterm, set_disk_fault, start, wait, write_bytes,
+  write_bytes_until,
 }
 import ./sketch { Sketch }
 
@@ -380,6 +381,24 @@ test "a search says which sizes it finished before a shutdown closes its connect
 
     expect stream.ends_with("\nended 1 closing finished 5\nbye shutdown")
     expect_layers_up_to(5, stream)
+  })
+}
+
+test "a search says which sizes it finished, though a shutdown has to interrupt a request" {
+  with_server(() => {
+    expect upload("ann", "layers", layers()) == "saved 91"
+    set_disk_fault(:slow(4s))
+    requests = "search layers s\ndelete layers\n"
+    (stream, _) = tasks.all(
+      () => write_bytes_until("ann", requests, 20s, reply => reply.is_closed()).bytes(),
+      () => {
+        wait(100ms)
+        send_sigterm()
+      },
+    )
+
+    expect stream.ends_with("\nended 1 closing finished 5\nbye shutdown\n")
+    expect_layers_up_to(5, stream.utf8_lossy())
   })
 }
 
