@@ -2,7 +2,7 @@
 // client is told with the plain account. The client reads just as many bytes as it chooses.
 import net
 import tasks
-import server/scenarios { send_sigterm, wait }
+import server/scenarios { send_sigterm, set_disk_fault, wait }
 import ./main
 import ./sketch
 
@@ -64,7 +64,7 @@ fn Client.checked_ending(self, id: Int, max_size: Int? = none) -> Text? {
   var missing = Set.of(@combinations), finished = 0, ending: Text? = none
   for line in whole_lines.lines() {
     words = line.words().map(word => copy word)
-    if words.get(1) != "{id}" or words[0] is "started" | "canceling" { continue }
+    if words.get(1) != "{id}" or words[0] is "started" | "canceling" | "saved" { continue }
 
     expect ending is none
     if words[0] == "found" {
@@ -118,6 +118,34 @@ test "wherever a search is cut off, its lines agree with the plain account" (
 
     client.read()
     expect client.checked_ending(1) == cut.ending
+  })
+}
+
+type Millis = Int where 0 <= it <= 4_500
+type Backlog = Int where 0 <= it <= 3
+
+// The listener cancels a session that's still busy about 3.5 s into a shutdown. It may then be
+// waiting for the disk or for its client, or have more requests to answer.
+test "whatever a shutdown interrupts, a client that reads is told how far its search got" (
+  seed: u64,
+  uploads: Backlog,
+  disk_delay: Millis,
+  pause: Millis,
+) {
+  with_client(seed, long_search, (edit client) => {
+    set_disk_fault(:slow(Duration.from_ms(disk_delay)), optional: true)
+    client.search()
+    for _ in 0..uploads { client.send("upload other\ncomponent a\nend") }
+    wait(100ms)
+    _ = tasks.all(() => {
+      wait(Duration.from_ms(pause))
+      for _ in 0..100 {
+        if not client.is_closed { client.read() }
+      }
+    }, send_sigterm)
+
+    expect client.received.ends_with("\nbye shutdown\n")
+    expect client.checked_ending(1) is some("closing" | "complete")
   })
 }
 
