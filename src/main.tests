@@ -397,8 +397,19 @@ test "a search says which sizes it finished, though a shutdown has to interrupt 
       },
     )
 
-    expect stream.ends_with("\nended 1 closing finished 5\nbye shutdown\n")
-    expect_layers_up_to(5, stream.utf8_lossy())
+    // Nothing is sent during the delete, so the search pauses partway through size 5.
+    expect stream.ends_with("\nended 1 closing finished 4\nbye shutdown\n")
+    expect_layers_up_to(4, stream.utf8_lossy())
+  })
+}
+
+test "a client that never reads holds up a shutdown for less than nine seconds" {
+  with_server(() => {
+    start_stalled_search("ann")
+    since = checkpoint()
+    send_sigterm()
+    expect since.exit_codes() == [0]
+    expect checkpoint().at - since.at < 9000
   })
 }
 

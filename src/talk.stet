@@ -36,7 +36,7 @@ pub fn handle_connection(edit connection: listener.Connection) {
 
   with Session = session.new() {
     tasks.cancel_when(() => serve_requests(edit connection), worker.run_searches) catch reason {
-      if reason is not :aborted { as_cleanup(() => end_searches(edit connection)) }
+      if reason is not :aborted { end_searches(edit connection) }
       fail reason
     }
 
@@ -136,8 +136,9 @@ fn take_lines() -> Text {
 }
 
 // A client may write a whole upload before it reads again, so this reads while it waits to write.
+// A shutdown cancels a session that's still busy, and that mustn't cost a client its last lines.
 fn send(edit connection: listener.Connection, text: Str) {
-  connection.send_while_reading(text, 2 * max_request_size) catch _ {
+  as_cleanup(() => connection.send_while_reading(text, 2 * max_request_size)) catch _ {
     // Some combinations may have been lost, so no later line may say that their size is finished.
     fail listener.EndReason.aborted
   }
