@@ -15,6 +15,7 @@ MAX_UPLOAD_BYTES = 1 << 20
 MAX_SEARCHES = 8
 MAX_MODELS = 1_000
 FEW_FILES = 128  # The server takes only as many clients as its file descriptors allow.
+TWO_CORES = {"STET_CORES": "2"}  # Searches then share one thread, on any machine.
 
 
 class Client:
@@ -178,13 +179,43 @@ def check_full_server():
     assert Client().ask("check endless s") == "up"
 
 
+def expect_small_searches_beside(lines):
+    """For a few seconds, another client runs all the searches that it may of a model."""
+    hog, client = Client(), Client()
+    hog.upload("heavy", lines)
+    client.upload("small", ["component s"])
+    for number in range(1, MAX_SEARCHES + 1):
+        assert hog.ask("search heavy s") == f"started {number}"
+
+    start = time.monotonic()
+    while time.monotonic() - start < 4:
+        number = client.ask("search small s seconds 2").removeprefix("started ")
+        outcome = client.read_to_end()
+        assert outcome == ([["s"]], f"ended {number} complete"), outcome
+    hog.socket.shutdown(socket.SHUT_WR)
+    hog.reader.read()
+
+
+def check_search_beside_costly_repairs():
+    """Once the first pool is down, each step tries 500 repairs that bring back 1,000 pieces."""
+    names = short_names(1000)
+    expect_small_searches_beside([
+        *group("link-0", "any", names[:500]),
+        *[f"service link-{at + 1} needs link-{at}" for at in range(1000)],
+        *group("standby", "any", names[500:]),
+        "service s needs any of link-1000 standby",
+    ])
+
+
 def allow_few_files():
     resource.setrlimit(resource.RLIMIT_NOFILE, (FEW_FILES, FEW_FILES))
 
 
-def run_server(checks, before_start=None):
+def run_server(checks, before_start=None, settings={}):
     command = [os.environ["PROGRAM"], "--port", str(PORT), "--data", "data"]
-    with subprocess.Popen(command, stdout=subprocess.PIPE, preexec_fn=before_start) as server:
+    with subprocess.Popen(
+        command, stdout=subprocess.PIPE, preexec_fn=before_start, env=os.environ | settings
+    ) as server:
         try:
             assert server.stdout.readline().startswith(b"listening")
             for check in checks:
@@ -197,6 +228,7 @@ def run_server(checks, before_start=None):
             server.kill()
 
 
+run_server([check_search_beside_costly_repairs], settings=TWO_CORES)
 run_server([
     check_time_limit,
     check_half_close,
@@ -205,4 +237,4 @@ run_server([
     check_densest_model,
     check_most_models,
 ])
-run_server([check_full_server], before_start=allow_few_files)  # It has the first one's models.
+run_server([check_full_server], before_start=allow_few_files)  # It has the last one's models.
