@@ -2,6 +2,7 @@
 """Checks the built server for what a simulation can't show: real sockets, time and size."""
 import itertools
 import os
+import random
 import resource
 import socket
 import string
@@ -188,7 +189,7 @@ def expect_small_searches_beside(lines):
         assert hog.ask("search heavy s") == f"started {number}"
 
     start = time.monotonic()
-    while time.monotonic() - start < 4:
+    while time.monotonic() - start < 3:
         number = client.ask("search small s seconds 2").removeprefix("started ")
         outcome = client.read_to_end()
         assert outcome == ([["s"]], f"ended {number} complete"), outcome
@@ -205,6 +206,27 @@ def check_search_beside_costly_repairs():
         *group("standby", "any", names[500:]),
         "service s needs any of link-1000 standby",
     ])
+
+
+def check_search_beside_drawn_models():
+    """The service has a standby pool, and layers of a drawn shape on top of another pool."""
+    for seed in range(6):
+        draw = random.Random(seed)
+        size, width = draw.randint(300, 600), [1, 4, 1000][seed % 3]
+        names = short_names(2 * size)
+        lines, below = group("pool", "any", names[:size]), ["pool"]
+        for layer in range(draw.randint(1000, 2000) // width):
+            above = [f"piece-{layer}-{at}" for at in range(width)]
+            for name in above:
+                needs = draw.sample(below, draw.randint(1, min(len(below), 4)))
+                lines.append(f"service {name} needs all of {' '.join(needs)}")
+            below = above
+
+        expect_small_searches_beside([
+            *lines,
+            *group("standby", "any", names[size:]),
+            f"service s needs any of {draw.choice(below)} standby",
+        ])
 
 
 def allow_few_files():
@@ -228,7 +250,9 @@ def run_server(checks, before_start=None, settings={}):
             server.kill()
 
 
-run_server([check_search_beside_costly_repairs], settings=TWO_CORES)
+run_server(
+    [check_search_beside_costly_repairs, check_search_beside_drawn_models], settings=TWO_CORES
+)
 run_server([
     check_time_limit,
     check_half_close,
