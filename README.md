@@ -109,4 +109,4 @@ A model's reader has to add each piece under a new name, after those that it nee
 ## The code
 - **model** says what a model means, **model_text** reads one, and **outage** works out what's down.
 - **search** walks a tree of assumptions, once for each size. In each **branch**, a **survey** finds what still matters, an **estimate** bounds the size, and **choice** picks what to assume next. Their lemmas are in src/proofs.
-- **talk** serves a connection, with **protocol**, **commands** and the saved **catalog**. A **session** holds its searches, and **worker** runs them on helper threads. Each has a **transcript**, which makes its lines and says when one is true.
+- **talk** serves a connection, with **protocol**, **commands** and the saved **catalog**. A **session** holds its searches, and **worker** runs them on helper threads, in turns that are measured in **effort**. Each has a **transcript**, which makes its lines and says when one is true.

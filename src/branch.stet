@@ -1,6 +1,7 @@
 // A branch of a search stands for all the combinations that agree with a list of assumptions.
 part proofs/branch
 
+import ./effort { Effort }
 import ./model { count_down, is_within, Model, PieceId, size_of }
 import ./outage { Outage, restores_any }
 
@@ -122,7 +123,7 @@ pub fn Branch.has_best(self) -> Bool {
 }
 
 // Returns whether each component that's assumed to break is needed to keep all of `pieces` down.
-pub fn Branch.needs_every_member(edit self, pieces: [PieceId]) -> Bool {
+pub fn Branch.needs_every_member(edit self, pieces: [PieceId], edit effort: Effort) -> Bool {
   proved require every id in pieces { id < @best.down.size }
   claim never panics
   claim identical(self, old self)
@@ -130,7 +131,7 @@ pub fn Branch.needs_every_member(edit self, pieces: [PieceId]) -> Bool {
     if is_broken { restores_any(@best.model, @best.broken, id, pieces) }
   }
 
-  @best.single_repairs(pieces) == @best.members()
+  @best.single_repairs(pieces, edit effort) == @best.members()
 }
 
 // Returns each piece's chance of being down.

@@ -2,6 +2,7 @@
 import cores
 import shared_state
 import ./catalog
+import ./effort { Effort }
 import ./model { Model, PieceId }
 import ./model_text
 import ./outage { Outage }
@@ -63,7 +64,8 @@ fn describe_outage(model: Frozen<Model>, service_name: Str, broken: [Text]) -> T
   prove outage.broken == combination
   if not outage.down[service] { return "up\n" }
 
-  repairs = outage.single_repairs([service])
+  var effort = Effort()
+  repairs = outage.single_repairs([service], edit effort)
   prove model.lists_repairs(repairs, combination, service)
   protocol.down_line(model.names(repairs))
 }

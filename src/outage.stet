@@ -2,6 +2,7 @@
 // Breaking or repairing a component visits only the pieces that it affects.
 part proofs/outage
 
+import ./effort { Effort }
 import ./model { count_down, lists_members, Model, PieceId }
 
 pub type Outage {
@@ -39,7 +40,7 @@ pub fn Outage.of(model: Frozen<Model>, components: [PieceId]) -> Outage {
   outage
 }
 
-pub fn Outage.set_broken(edit self, component: PieceId, is_broken: Bool) {
+pub fn Outage.set_broken(edit self, component: PieceId, is_broken: Bool) -> ignorable Effort {
   require component < @broken.size
   claim never panics
   claim terminates
@@ -47,7 +48,7 @@ pub fn Outage.set_broken(edit self, component: PieceId, is_broken: Bool) {
   claim @broken == (old @broken).with_item_at(component, is_broken)
 
   @broken[component] = is_broken
-  var stale: List<PieceId> = [component]
+  var stale: List<PieceId> = [component], effort = Effort()
   while stale.pop() is some(id) {
     invariant is_slack_right(@model, @down, @slack)
     invariant every each in 0..@down.size {
@@ -62,6 +63,7 @@ pub fn Outage.set_broken(edit self, component: PieceId, is_broken: Bool) {
     invariant every each in stale { each < @down.size }
     decreases (@down.count(is_down => is_down != is_broken), stale.size)
 
+    effort.add(1)
     is_down = @broken[id] or @slack[id] < 0
     if is_down == @down[id] { continue }
 
@@ -83,6 +85,7 @@ pub fn Outage.set_broken(edit self, component: PieceId, is_broken: Bool) {
   }
 
   proof @model.settled_is_effect(@broken, @down)
+  effort
 }
 
 // Returns the broken components, in the model's order.
@@ -100,7 +103,7 @@ pub fn Outage.members(self) -> List<PieceId> {
 
 // Returns the broken components whose repair alone would bring back at least one of `pieces`, which
 // are all down. The outage ends up as it was.
-pub fn Outage.single_repairs(edit self, pieces: [PieceId]) -> List<PieceId> {
+pub fn Outage.single_repairs(edit self, pieces: [PieceId], edit effort: Effort) -> List<PieceId> {
   require pieces.all(id => id < @down.size)
   claim identical(self, old self)
   claim result == @members().filter(member => restores_any(@model, @broken, member, pieces))
@@ -112,9 +115,11 @@ pub fn Outage.single_repairs(edit self, pieces: [PieceId]) -> List<PieceId> {
     invariant repairs
       == members[..at].filter(each => restores_any(old @model, old @broken, each, pieces))
 
-    @set_broken(member, false)
-    if pieces.any(id => not @down[id]) { repairs.push(member) }
-    @set_broken(member, true)
+    effort.add(@set_broken(member, false).visits)
+    restored_at = pieces.find_where(id => not @down[id])
+    effort.add(restored_at else pieces.size)
+    if restored_at is not none { repairs.push(member) }
+    effort.add(@set_broken(member, true).visits)
   }
 
   repairs

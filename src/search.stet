@@ -7,6 +7,7 @@ part proofs/search
 
 import ./branch { are_chances_right, Assumption, Branch, Fact }
 import ./choice
+import ./effort { Effort }
 import ./estimate { Estimate }
 import ./model { is_within, lists_members, max_pieces, Model, PieceId, size_of }
 import ./outage { restores_any }
@@ -74,8 +75,9 @@ pub fn Search.new(model: Frozen<Model>, service: PieceId) -> Search {
   Search { branch: Branch(model, service) }
 }
 
-// Examines one branch, and returns the members of the combination that it found there, if any.
-pub fn Search.step(edit self) -> List<PieceId>? {
+// Examines one branch, and returns the members of the combination that it found there, if any. It
+// goes over the whole model a few times, and adds what it does beyond that to `effort`.
+pub fn Search.step(edit self, edit effort: Effort) -> List<PieceId>? {
   require not @is_complete
   claim never panics
   claim terminates
@@ -107,7 +109,7 @@ pub fn Search.step(edit self) -> List<PieceId>? {
   // Every step gets somewhere, so a search that isn't interrupted becomes complete.
   claim 0 <= @steps_left() < (old self).steps_left()
 
-  match examine(edit @branch, @finished_size + 1) {
+  match examine(edit @branch, @finished_size + 1, edit effort) {
     :split(fact) => @split_branch(fact)
     :nothing_new => @leave_branch()
     :put_off(least_size) => {
@@ -184,7 +186,7 @@ fn backtrack(edit branch: Branch) -> Bool {
   }
 }
 
-fn examine(edit branch: Branch, size: Size) -> Verdict {
+fn examine(edit branch: Branch, size: Size, edit effort: Effort) -> Verdict {
   proved require size_of(branch.best.broken) <= size
   claim never panics
   claim terminates
@@ -210,7 +212,7 @@ fn examine(edit branch: Branch, size: Size) -> Verdict {
   // A member that makes no difference now won't make one when more are added.
   survey = Survey(branch)
   proof survey_covers_minimal(branch, survey)
-  if not branch.needs_every_member(survey.frontier) { return :nothing_new }
+  if not branch.needs_every_member(survey.frontier, edit effort) { return :nothing_new }
 
   members = branch.best.members()
   if members.size > size { panic("a pass breaks no more components than its size") }

@@ -8,11 +8,16 @@ fn start(source: Str, service: Str) -> Search {
 
 fn Search.names(self, members: [PieceId]) -> List<Text> { @branch.best.model.names(members) }
 
+fn Search.unmeasured_step(edit self) -> List<PieceId>? {
+  var effort = Effort()
+  @step(edit effort)
+}
+
 // Returns all the combinations that stop the piece named "s", in alphabetical order.
 fn combinations(source: Str) -> List<Text> {
   var search = start(source, "s"), found = List<Text>()
   while not search.is_complete {
-    if search.step() is some(members) { found.push(search.names(members).join(" ")) }
+    if search.unmeasured_step() is some(members) { found.push(search.names(members).join(" ")) }
   }
 
   found.sorted()
@@ -46,7 +51,7 @@ fn expect_plain_answers(plain: Sketch, expected: [List<Text>]) {
   var search = start(plain.source(), plain.service()), found = List<List<Text>>()
   while not search.is_complete {
     size_before = search.finished_size
-    if search.step() is some(members) { found.push(search.names(members)) }
+    if search.unmeasured_step() is some(members) { found.push(search.names(members)) }
 
     // This is what the search would claim if it were interrupted from here on.
     if search.finished_size != size_before {
@@ -79,7 +84,7 @@ test "a search of a model with dozens of components finds just the plain account
 fn counts_within(max_steps: Size, source: Str) -> Map<Int, Int>? {
   var search = start(source, "s"), counts = Map<Int, Int>()
   for _ in 0..max_steps {
-    if search.step() is some(members) { counts.increment(members.size) }
+    if search.unmeasured_step() is some(members) { counts.increment(members.size) }
     if search.is_complete { return counts }
   }
 
@@ -106,7 +111,7 @@ test "the sizes that a large pool can survive are finished without trying their 
 
   var search = start(source, "s"), found = List<List<Text>>()
   for _ in 0..20 {
-    if search.step() is some(members) { found.push(search.names(members)) }
+    if search.unmeasured_step() is some(members) { found.push(search.names(members)) }
   }
 
   expect found == [["feed-a", "feed-b"]]

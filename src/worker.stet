@@ -4,13 +4,14 @@ import cores
 import shared_state
 import tasks
 import server/slots
+import ./effort { Effort }
 import ./protocol { Ending, SearchLimits }
 import ./search { Search }
 import ./session { Session }
 import ./transcript { Job, Transcript }
 
 // A turn ends when it has visited about this many pieces and needs, which takes a few milliseconds,
-// or has this many bytes to send.
+// or has this many bytes to send. But it doesn't end partway through a step.
 const visits_per_turn = 500_000
 const output_per_turn = 16 << 10
 
@@ -126,19 +127,22 @@ fn advance(take feed: Feed) -> (Frozen<Feed>, Text) {
   claim 0 <= result.0.search.steps_left() < (old feed).search.steps_left()
 
   visits_per_step = feed.transcript.job.model.pieces.sum(piece => 1 + piece.needs.size)
-  var lines = ""
-  for steps in 0..visits_per_turn.ceil_div(visits_per_step) {
-    invariant 0 <= feed.search.steps_left() <= (old feed).search.steps_left() - steps
+  var lines = "", effort = Effort()
+  loop {
+    invariant feed.search.steps_left() <= (old feed).search.steps_left()
+    decreases feed.search.steps_left()
 
-    lines.add(feed.step())
-    if feed.transcript.has_ended or lines.size >= output_per_turn { break }
+    lines.add(feed.step(edit effort))
+    effort.add(visits_per_step)
+    if feed.transcript.has_ended { break }
+    if effort.visits >= visits_per_turn or lines.size >= output_per_turn { break }
   }
 
   (Frozen.of(feed), lines)
 }
 
 // Examines one branch, and returns the lines that this gives rise to.
-fn Feed.step(edit self) -> Text {
+fn Feed.step(edit self, edit effort: Effort) -> Text {
   require not @transcript.has_ended
   claim never panics
   claim terminates
@@ -147,7 +151,7 @@ fn Feed.step(edit self) -> Text {
 
   limits = @transcript.job.limits
   var lines = ""
-  if @search.step() is some(members) { lines.add(@transcript.add(:found(members))) }
+  if @search.step(edit effort) is some(members) { lines.add(@transcript.add(:found(members))) }
 
   size = finished_size(limits, @search)
   if size > @transcript.finished_size { lines.add(@transcript.add(:finished(size))) }
