@@ -129,6 +129,13 @@ test "no model can have an overlong name" {
   })
 }
 
+test "an upload with a space in its name is refused, and its lines aren't taken for requests" {
+  with_server(() => {
+    expect send("ann", "upload my shop\ncomponent a\nend\nmodels")
+      == "error bad_model a name is up to 64 letters, digits and characters from -_.:/\nok 0"
+  })
+}
+
 test "an upload that doesn't fit on the disk is refused" {
   with_server(() => {
     expect upload("ann", "shop", "component a") == "saved 1"
