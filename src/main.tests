@@ -136,6 +136,29 @@ test "an upload with a space in its name is refused, and its lines aren't taken 
   })
 }
 
+table Word  | text: Str {
+  name      | "shop"
+  bad_name  | "a,b"
+  component | "component"
+  comment   | "#"
+  delete    | "delete"
+  upload    | "upload"
+}
+
+fn line_of(words: [Word]) -> Text { words.map(word => copy word.text).join(" ") }
+
+test "whatever an upload's lines say, it gets one reply, and none of them is run as a request" (
+  header: List<Word>,
+  body: List<List<Word>>,
+) {
+  with_server(() => {
+    expect upload("ann", "shop", "component a") == "saved 1"
+    reply = upload("ann", line_of(header), body.map(words => line_of(words)).join("\n"))
+    expect reply.lines().size == 1 and reply.words().first() is some("saved" | "error")
+    expect send("ann", "show shop").starts_with("ok ")
+  })
+}
+
 test "an upload that doesn't fit on the disk is refused" {
   with_server(() => {
     expect upload("ann", "shop", "component a") == "saved 1"
