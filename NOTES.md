@@ -24,5 +24,6 @@
 - A shutdown goes on answering requests for about 3.5 seconds. A client then has 5 more to read its last lines, or it's reset. So one that has stopped reading makes a shutdown take about 9 seconds.
 - A connection's requests are answered one at a time, so a slow `check` delays what's behind it. One that names thousands of components in the densest model takes seconds.
 - All clients' searches take turns, and the wait counts toward a search's time. A turn is a few milliseconds, but at least one step, and a step can cost as much as a slow `check`.
+- An upload is always read up to a line that says just `end`, and only then refused, even if its name is missing or bad.
 - Blank lines between requests are ignored. A line that doesn't begin with a command closes the connection, and so does a line or an upload of over 1 MiB, 70 minutes without a request, or a line that's left unfinished for a minute.
 - The server takes as many clients as its memory and file descriptors allow. The next is told `bye full`, unless it can take the place of one that has sent nothing.

@@ -58,8 +58,8 @@ pub fn Refusal.reply(self) -> Text {
 pub fn parse(line: Str) -> Request {
   words = line.words().list()
   match words {
-    ["upload", model] => :upload(model)
-    ["upload", ..] => fail Refusal.usage("upload MODEL")
+    // A bad name is only refused after the model's lines, or they'd be taken for requests.
+    ["upload", ..] => :upload(words[1..].join(" "))
     ["models"] => :models
     ["models", ..] => fail Refusal.usage("models")
     ["show", model] => :show(model)
