@@ -4,6 +4,10 @@
 - **Who may use the server?** SPEC.md has no accounts, and a model is a map of a company's weak points. So the server listens only on the loopback address, and everyone who can reach it shares all the models.
 - **Can a piece that needs others also break by itself?** The model's author chooses. A `component` can, as a rack does, and a `service` can't. Only components appear in combinations.
 - **Is a component that's listed twice in one piece's needs a shared one?** It's more likely a typing slip that would hide a missing replica, so that model is refused.
+- **Should a `#` inside a word begin a comment?** It does. So `component pdu#1 needs feed` is saved as a `pdu` that needs nothing, and the answers miss that weakness. The alternative is to refuse a `#` with no space before it.
+- **Should a cancel overtake a slow `check` on its own connection?** It doesn't, so that replies stay in order. That connection's search lines wait too, while their time runs. The alternative is to number the requests.
+- **Should a comment be allowed to hold control characters?** It is, and `show` sends them back. A client that takes a lone CR for the end of a line would see extra lines, which another user could make look like a search's. The alternative is to refuse such a model.
+- **Should memory be rationed?** It isn't. A full catalog takes over 1 GB, and a client is admitted with room for one large search though it may run eight. Near the limit, requests end in a reset. The alternative is fewer clients, or a smaller catalog.
 
 ## Rules that must always hold
 1. Every combination that I'm shown stops the service.
@@ -19,10 +23,10 @@
 - The names on a line are in ASCII order. Combinations of one size come in no promised order.
 - A search that reaches its `size` ends with `complete` if it already knows that there are no larger combinations. So `size_limit` doesn't mean that there are any.
 - A search's id belongs to its connection, and counts from 1. Canceling one that has ended is `error no_such_search`.
-- A search pauses for a client that isn't reading, and its time keeps running. A client that reads nothing for a minute while output is waiting is disconnected.
+- A search pauses for a client that isn't reading, and its time keeps running. A client that reads nothing for a minute while output is waiting is disconnected. So may be one that reads only a kilobyte a second, since TCP hides such small reads.
 - A connection that's reset, as when the server runs out of memory, gets no `ended` line. The last `finished` line still holds.
 - A shutdown goes on answering requests for about 3.5 seconds. A client then has 5 more to read its last lines, or it's reset. So one that has stopped reading makes a shutdown take about 9 seconds.
-- A connection's requests are answered one at a time, so a slow `check` delays what's behind it. One that names thousands of components in the densest model takes seconds.
+- A connection's requests are answered one at a time, so a slow `check` delays what's behind it, and the lines of its searches. One that names thousands of components in the densest model takes seconds.
 - All clients' searches take turns, and the wait counts toward a search's time. A turn is a few milliseconds, but at least one step, and a step can cost as much as a slow `check`.
 - An upload is always read up to a line that says just `end`, and only then refused, even if its name is missing or bad.
 - Blank lines between requests are ignored. A line that doesn't begin with a command closes the connection, and so does a line or an upload of over 1 MiB, 70 minutes without a request, or a line that's left unfinished for a minute.

@@ -101,8 +101,10 @@ The proofs take Stet's libraries on trust, and assume that the functions which s
 ## What's only tested
 - Reading a request or a model's text, and spelling out replies and lines. Random models are compared with a plain version. With up to 9 components it tries every outage, and with up to 40 it builds each piece's combinations from those of its needs.
 - That the three stages, which run in different tasks, are joined up and keep moving. Long searches are cut at random points by cancels, time limits, bad lines and shutdowns, and one is canceled among several on a connection. Each of their lines is compared with the plain version.
+- That an interrupted search gets its `ended` line, with the right reason, even if a shutdown interrupts a request.
 - The time limits, and what happens to a client that's idle, stops reading, or finds the server full.
-- That questions are answered during searches, that a search keeps its version of a model, and that a confirmed upload or delete survives a crash.
+- Which error a refusal gives, and that each request gets just one reply.
+- That questions are answered during searches, that costly searches don't starve a small one, that a search keeps its version of a model, and that a confirmed upload or delete survives a crash.
 
 A model's reader has to add each piece under a new name, after those that it needs, and with none of them twice. That's checked on every call.
 
