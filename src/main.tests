@@ -169,10 +169,13 @@ test "an upload that doesn't fit on the disk is refused" {
   })
 }
 
+// A simulation may stop the server, whose goodbye isn't part of a reply.
+fn before_shutdown(received: Str) -> Text { received.trim_suffix("bye shutdown").trim_end() }
+
 test "whatever fails, an upload is saved whole or not at all, and a confirmed one is kept" {
   with_server(() => {
     expect upload("ann", "shop", "component a") == "saved 1"
-    reply = simulate(() => upload("ann", "shop", "component b\ncomponent c"))
+    reply = before_shutdown(simulate(() => upload("ann", "shop", "component b\ncomponent c")))
     power_loss()
     start([])
 
@@ -186,7 +189,7 @@ test "whatever fails, an upload is saved whole or not at all, and a confirmed on
 test "whatever fails, a confirmed delete is kept, and takes no other model with it" {
   with_server(() => {
     for name in ["mail", "shop"] { expect upload("ann", name, "component a") == "saved 1" }
-    reply = simulate(() => send("ann", "delete shop"))
+    reply = before_shutdown(simulate(() => send("ann", "delete shop")))
     power_loss()
     start([])
 
@@ -195,6 +198,19 @@ test "whatever fails, a confirmed delete is kept, and takes no other model with 
     was_kept =
       listed == "ok 2\nmail\nshop" and reply is "error not_saved" | "error maybe_saved" | ""
     expect was_deleted or was_kept
+  })
+}
+
+test "a delete that's under way at a shutdown is confirmed before the goodbye, and kept" {
+  with_server(() => {
+    expect upload("ann", "shop", "component a") == "saved 1"
+    set_disk_fault(:slow(1s))
+    expect write_bytes("ann", "delete shop\n", 100ms).bytes().is_empty()
+    send_sigterm()
+    expect receive("ann") == "deleted\nbye shutdown"
+    set_disk_fault(:ok)
+    start([])
+    expect send("bo", "models") == "ok 0"
   })
 }
 
