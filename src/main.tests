@@ -238,6 +238,74 @@ test "when clients delete a model at once, just one of them succeeds" {
   })
 }
 
+// ## Models that would be misread
+
+fn powered_by(pdu: Str) -> Text {
+  "component feed\ncomponent {pdu} needs feed\nservice web needs {pdu}"
+}
+
+const commented =
+  "#top\ncomponent a #1 needs b\ncomponent b\t# rack#2, caf\u{e9}\nservice s needs any of a b"
+
+fn hash_refusal(line: Int) -> Text {
+  "error bad_model line {line}: a comment needs a space before its #"
+}
+
+// Starts the server on a folder that holds these models, as an earlier version would have left it.
+fn with_saved_models(models: [(Str, Str)], scenario: fn()) {
+  scenarios.run(
+    () => {
+      with saved_state.Store = database.open_in("data", saved_state.Options {}) {
+        for (name, source) in models { catalog.save(name, "{source}\n") }
+      }
+
+      main()
+    },
+    settings: ["--port", "8090", "--data", "data"],
+    scenario,
+  )
+}
+
+fn expect_first_search_finds_the_feed() {
+  lines = send("ann", "search p web").lines().filter(line => not line.starts_with("finished"))
+  expect lines.sorted() == ["ended 1 complete", "found 1 feed", "found 1 pdu-1", "started 1"]
+}
+
+test "a model with a # in a name is refused, and changes nothing" {
+  with_server(() => {
+    expect upload("ann", "p", powered_by("pdu#1")) == hash_refusal(2)
+    expect send("ann", "show p") == "error no_such_model"
+
+    expect upload("ann", "p", powered_by("pdu-1")) == "saved 3"
+    expect send("ann", "check p web feed") == "down feed"
+    expect_first_search_finds_the_feed()
+    expect upload("ann", "p", powered_by("pdu#1")) == hash_refusal(2)
+    expect send("ann", "check p web feed") == "down feed"
+  })
+}
+
+test "a # begins a comment only at the start of a line, or after a space or a tab" {
+  with_server(() => {
+    expect send("ann", "upload c\r\n{commented.replace("\n", "\r\n")}\r\nend\r") == "saved 3"
+    expect send("ann", "check c s b") == "up"
+    expect send("ann", "check c s a b") == "down a b"
+    expect upload("ann", "d", "# note\n\ncomponent a# spare") == hash_refusal(3)
+  })
+}
+
+test "a saved model with a # in a name is kept, but gets no answers until it's mended" {
+  with_saved_models([("p", powered_by("pdu#1")), ("c", commented)], () => {
+    expect send("ann", "models") == "ok 2\nc\np"
+    expect send("ann", "check p web feed") == hash_refusal(2)
+    expect send("ann", "search p web") == hash_refusal(2)
+    expect send("ann", "show p") == "ok 3\n{powered_by("pdu#1")}"
+    expect send("ann", "check c s a b") == "down a b"
+
+    expect upload("ann", "p", powered_by("pdu-1")) == "saved 3"
+    expect_first_search_finds_the_feed()
+  })
+}
+
 // ## Questions
 
 test "a check says whether a service is down, and which single repairs would bring it back" {
