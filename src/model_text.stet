@@ -68,7 +68,7 @@ fn parse_definitions(source: Str) -> Map<Str, Definition> {
   var definitions = Map<Str, Definition>(), line = 0
   for text in source.split('\n') {
     line += 1
-    (content, _) = text.cut('#')
+    content = without_comment(text)
     if content.is_blank() { continue }
 
     definition = parse_definition(line, content.words().list())
@@ -79,6 +79,16 @@ fn parse_definitions(source: Str) -> Map<Str, Definition> {
 
   if definitions.is_empty() { fail ModelError.empty }
   definitions
+}
+
+fn without_comment(text: Str) -> Str {
+  // No word is cut short.
+  claim if succeeds {
+    result.bytes.word_list().is_prefix_of(text.bytes.word_list())
+  }
+
+  (content, _) = text.cut('#')
+  content
 }
 
 fn parse_definition(line: Int, words: [Str]) -> Definition {

@@ -80,3 +80,33 @@ test "any jumble of words is refused, or read as one piece for each line" (
   model = parse(source) catch _ { return }
   expect model.pieces.size == lines.count(words => not words.is_empty())
 }
+
+table Mark       | text: Str {
+  letter         | "x"
+  hash           | "#"
+  space          | " "
+  tab            | "\t"
+  no_break_space | "\u{a0}"
+}
+
+test "whatever is typed into a line, its words are read whole up to one that begins with #" (
+  place: u8,
+  marks: List<Mark>,
+) {
+  var line = "component c needs 1 of a b"
+  line.insert(Int(place) % (line.size + 1), marks.map(mark => copy mark.text).join(""))
+  words = line.words().list()
+  meant = words[..words.find_where(word => word.starts_with("#")) else words.size].join(" ")
+
+  others = "component a\ncomponent b"
+  if meant.has('#') {
+    expect parse("{others}\n{line}") fails _
+  } else {
+    expect pieces_of("{others}\n{line}") == pieces_of("{others}\n{meant}")
+  }
+}
+
+fn pieces_of(source: Str) -> List<Piece>? {
+  model = parse(source) catch _ { return none }
+  model.pieces
+}
