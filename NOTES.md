@@ -4,7 +4,6 @@
 - **Who may use the server?** SPEC.md has no accounts, and a model is a map of a company's weak points. So the server listens only on the loopback address, and everyone who can reach it shares all the models.
 - **Can a piece that needs others also break by itself?** The model's author chooses. A `component` can, as a rack does, and a `service` can't. Only components appear in combinations.
 - **Is a component that's listed twice in one piece's needs a shared one?** It's more likely a typing slip that would hide a missing replica, so that model is refused.
-- **Should a `#` inside a word begin a comment?** It does. So `component pdu#1 needs feed` is saved as a `pdu` that needs nothing, and the answers miss that weakness. The alternative is to refuse a `#` with no space before it.
 - **Should a cancel overtake a slow `check` on its own connection?** It doesn't, so that replies stay in order. That connection's search lines wait too, while their time runs. The alternative is to number the requests.
 - **Should a comment be allowed to hold control characters?** It is, and `show` sends them back. A client that takes a lone CR for the end of a line would see extra lines, which another user could make look like a search's. The alternative is to refuse such a model.
 - **Should memory be rationed?** It isn't. A full catalog takes over 1 GB, and a client is admitted with room for one large search though it may run eight. Near the limit, requests end in a reset. The alternative is fewer clients, or a smaller catalog.
@@ -17,6 +16,8 @@
 5. When a search says that it finished a size, I've been sent every combination of that size and below. However it's interrupted, it claims nothing about larger ones.
 6. My quick questions and cancels are answered while searches continue.
 7. A model that the server said it saved is still there after a crash, and a search never mixes two versions of one.
+8. No part of a word in my model is silently dropped as a comment.
+9. A model that an earlier version saved is still there, and no request about it closes my connection.
 
 ## Other rules
 - A component that's named twice in a `check` counts once.

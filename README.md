@@ -42,12 +42,16 @@ ended 1 complete
 There are three copies of the database, but losing one rack stops writes.
 
 ## Models
-A model has a line for each piece, in any order and with no cycles. `#` begins a comment.
+A model has a line for each piece, in any order and with no cycles.
 
     component NAME [NEEDS]    can break, and is also down if its needs aren't met
     service NAME NEEDS        can't break, and is down only if its needs aren't met
 
 NEEDS is `needs all of A B C`, `needs any of A B C`, `needs 2 of A B C` (at least two have to work), or just `needs A`. The name of a piece or a model is up to 64 ASCII letters, digits and characters from `-_.:/`.
+
+A line's first `#` begins a comment if it starts the line, or follows a space or a tab. Anywhere else, as in `pdu#1`, the model is refused. That can't catch a stray space: in `component pdu #1 needs feed`, all from the `#` on is a comment, so `pdu` needs nothing.
+
+A model that an earlier version saved may break these rules. You can still list, show, replace and delete it, but a `check` or a `search` gets the refusal that its upload would now get.
 
 ## Requests
 Each request gets one reply, in order. SERVICE may be any piece of the model.

@@ -86,8 +86,8 @@ pub fn cancel(id: SearchId) -> Text {
 
 fn load(name: Str) -> Frozen<Model> {
   source = catalog.source_of(name)
-  model = cores.compute(() => Frozen.of(model_text.parse(source))) catch _ {
-    panic("only a valid model is saved")
+  model = cores.compute(() => Frozen.of(model_text.parse(source))) catch e {
+    fail Refusal.bad_model("{e}")  // An earlier version may have saved what's now refused.
   }
 
   model else fail Refusal.interrupted

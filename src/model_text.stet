@@ -4,6 +4,8 @@
 //     component rack-1 needs any of feed-a feed-b
 //     component db-1 needs rack-1
 //     service db needs 2 of db-1 db-2 db-3  # a quorum
+part proofs/model_text
+
 import graph
 import ./model { max_pieces, Model, Piece }
 
@@ -16,6 +18,7 @@ pub type ModelError =
   | bad_line(line: Int)
   | bad_name(line: Int)
   | bad_count(line: Int)
+  | hash_in_word(line: Int)
   | repeated_need(line: Int, name: Text)
   | repeated_piece(line: Int, name: Text)
   | unknown_need(line: Int, name: Text)
@@ -29,6 +32,7 @@ pub ModelError is Shown {
       :bad_line(line) => "line {line}: expected `component NAME`, or `component|service NAME needs all|any|COUNT of NAME...`"
       :bad_name(line) => "line {line}: {name_rule}"
       :bad_count(line) => "line {line}: expected all, any, or a count from 1 to the number of needs"
+      :hash_in_word(line) => "line {line}: a comment needs a space before its #"
       :repeated_need(line, name) => "line {line}: {name} is listed twice"
       :repeated_piece(line, name) => "line {line}: {name} is already defined"
       :unknown_need(line, name) => "line {line}: {name} isn't defined"
@@ -68,7 +72,7 @@ fn parse_definitions(source: Str) -> Map<Str, Definition> {
   var definitions = Map<Str, Definition>(), line = 0
   for text in source.split('\n') {
     line += 1
-    content = without_comment(text)
+    content = without_comment(line, text)
     if content.is_blank() { continue }
 
     definition = parse_definition(line, content.words().list())
@@ -81,13 +85,21 @@ fn parse_definitions(source: Str) -> Map<Str, Definition> {
   definitions
 }
 
-fn without_comment(text: Str) -> Str {
+fn without_comment(line: Int, text: Str) -> Str {
+  // The first # has to start the line, or follow a space or a tab. All that's before it is kept.
+  claim fails == (text.find('#') is some(at) and at > 0 and text[at - 1] is not ' ' | '\t')
+  claim if succeeds { result == text[..text.find_or_end('#')] }
+
   // No word is cut short.
   claim if succeeds {
     result.bytes.word_list().is_prefix_of(text.bytes.word_list())
+  } by {
+    cut_keeps_words(text, result.size)
   }
 
-  (content, _) = text.cut('#')
+  (content, comment) = text.cut('#')
+  ends_in_word = content.bytes.last() is some(byte) and byte is not ' ' | '\t'
+  if comment is not none and ends_in_word { fail ModelError.hash_in_word(line) }
   content
 }
 
