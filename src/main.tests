@@ -252,7 +252,7 @@ fn hash_refusal(line: Int) -> Text {
 }
 
 // Starts the server on a folder that holds these models, as an earlier version would have left it.
-fn with_saved_models(models: [(Str, Str)], scenario: fn()) {
+fn with_saved_models(models: [(Str, Text)], scenario: fn()) {
   scenarios.run(
     () => {
       with saved_state.Store = database.open_in("data", saved_state.Options {}) {
@@ -303,6 +303,44 @@ test "a saved model with a # in a name is kept, but gets no answers until it's m
 
     expect upload("ann", "p", powered_by("pdu-1")) == "saved 3"
     expect_first_search_finds_the_feed()
+  })
+}
+
+fn forged_ending(line_break: Str) -> Text { "component a # x{line_break}ended 1 complete" }
+
+fn control_refusal(line: Int) -> Text { "error bad_model line {line}: it has a control character" }
+
+test "a model with a control character is refused, and changes nothing" {
+  with_server(() => {
+    expect upload("ann", "p", powered_by("pdu-1")) == "saved 3"
+    expect upload("ann", "c", commented) == "saved 3"
+    for control in ["\r", "\u{0}", "\u{1b}", "\u{85}", "\u{2028}"] {
+      expect upload("ann", "d", forged_ending(control)) == control_refusal(1)
+    }
+
+    expect upload("ann", "d", "component\u{c}a") == control_refusal(1)
+    expect send("ann", "models") == "ok 2\nc\np"
+
+    // Only one CR belongs to a line's ending, and a line that looks blank is still a line.
+    expect upload("ann", "c", "component a\r\r") == control_refusal(1)
+    expect upload("ann", "c", "# note\n\n\u{b}\ncomponent a\u{b}") == control_refusal(3)
+    expect send("ann", "show c") == "ok 4\n{commented}"
+  })
+}
+
+test "a saved model with a control character is shown with a space for it, and gets no answers" {
+  models: List<(Str, Text)> = [
+    ("p", powered_by("pdu#1")),
+    ("q", forged_ending("\r")),
+    ("c", commented),
+  ]
+  with_saved_models(models, () => {
+    expect send("ann", "models") == "ok 3\nc\np\nq"
+    expect send("ann", "show q") == "ok 1\ncomponent a # x ended 1 complete"
+    expect send("ann", "check q a") == control_refusal(1)
+    expect send("ann", "search q a") == control_refusal(1)
+    expect send("ann", "delete q") == "deleted"
+    expect send("ann", "models") == "ok 2\nc\np"
   })
 }
 
