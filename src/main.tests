@@ -344,6 +344,44 @@ test "a saved model with a control character is shown with a space for it, and g
   })
 }
 
+// Characters from in and around each range of control characters.
+type Nearby = Int where 0x2026 <= it <= 0x202b
+type Glyph = latin1(u8) | punctuation(Nearby) | carriage_return | next_line
+
+test "whatever a saved model's comments hold, it's shown safely, and refused just as its upload is" (
+  glyphs: List<Glyph>,
+) {
+  var source = "component a #", shown = copy source, line = 1, refusal: Text? = none
+  for glyph in glyphs {
+    code = match glyph {
+      :latin1(byte) => Int(byte)
+      :punctuation(nearby) => nearby
+      :carriage_return => 13
+      :next_line => 10
+    }
+
+    text: Text = if code == 10 {
+      "\n#"
+    } else {
+      "{Char.of(u32(code)) else panic("not a surrogate")}"
+    }
+
+    is_control = (code < 32 and code is not 9 | 10) or code is 127..=159 | 0x2028 | 0x2029
+    source.add(text)
+    shown.add(if is_control { " " } else { text })
+    if code == 10 { line += 1 }
+    if is_control and refusal is none { refusal = control_refusal(line) }
+  }
+
+  with_saved_models([("m", source)], () => {
+    expect write_bytes("ann", "show m\n", 1s).bytes() == "ok {line}\n{shown}\n"
+    expect send("ann", "check m a") == (refusal else "up")
+    expect send("ann", "search m a").lines()[0] == (refusal else "started 1")
+    expect send("ann", "upload m\r\n{source.replace("\n", "\r\n")}\r\nend")
+      == (refusal else "saved 1")
+  })
+}
+
 // ## Questions
 
 test "a check says whether a service is down, and which single repairs would bring it back" {

@@ -94,7 +94,21 @@ fn parse_limits(words: [Str]) -> SearchLimits? {
 }
 
 // A reply of several lines begins with their number. Each of `lines` ends with a newline.
-pub fn listing(lines: Str) -> Text { "ok {lines.count("\n")}\n{lines}" }
+pub fn listing(lines: Str) -> Text {
+  spec line_count = lines.bytes.count_of('\n')
+  spec shown = utf8_chars(lines).map(code => if may_be_sent(code) { code } else { ' ' })
+  claim utf8_chars(result) == utf8_chars("ok {line_count}\n") + shown
+
+  // A client sees just as many lines as were announced, and nothing that could pass for another.
+  claim result.bytes.count_of('\n') == 1 + line_count
+  claim every code in utf8_chars(result) { may_be_sent(code) }
+
+  "ok {lines.count("\n")}\n{lines}"
+}
+
+spec fn may_be_sent(code: Int) -> Bool {
+  code is '\t' | '\n' | ' '..='~' or (code >= 0xa0 and code is not 0x2028 | 0x2029)
+}
 
 pub fn down_line(repairs: [Text]) -> Text { "down{repairs.map(name => " {name}").join("")}\n" }
 
