@@ -5,7 +5,6 @@
 - **Can a piece that needs others also break by itself?** The model's author chooses. A `component` can, as a rack does, and a `service` can't. Only components appear in combinations.
 - **Is a component that's listed twice in one piece's needs a shared one?** It's more likely a typing slip that would hide a missing replica, so that model is refused.
 - **Should a cancel overtake a slow `check` on its own connection?** It doesn't, so that replies stay in order. That connection's search lines wait too, while their time runs. The alternative is to number the requests.
-- **Should a comment be allowed to hold control characters?** It is, and `show` sends them back. A client that takes a lone CR for the end of a line would see extra lines, which another user could make look like a search's. The alternative is to refuse such a model.
 - **Should memory be rationed?** It isn't. A full catalog takes over 1 GB, and a client is admitted with room for one large search though it may run eight. Near the limit, requests end in a reset. The alternative is fewer clients, or a smaller catalog.
 
 ## Rules that must always hold
@@ -18,6 +17,7 @@
 7. A model that the server said it saved is still there after a crash, and a search never mixes two versions of one.
 8. No part of a word in my model is silently dropped as a comment.
 9. A model that an earlier version saved is still there, and no request about it closes my connection.
+10. Whatever was uploaded, and whenever, `show` sends just as many lines as it announces, with no control character inside any.
 
 ## Other rules
 - A component that's named twice in a `check` counts once.
@@ -29,6 +29,7 @@
 - A shutdown goes on answering requests for about 3.5 seconds. A client then has 5 more to read its last lines, or it's reset. So one that has stopped reading makes a shutdown take about 9 seconds.
 - A connection's requests are answered one at a time, so a slow `check` delays what's behind it, and the lines of its searches. One that names thousands of components in the densest model takes seconds.
 - All clients' searches take turns, and the wait counts toward a search's time. A turn is a few milliseconds, but at least one step, and a step can cost as much as a slow `check`.
-- An upload is always read up to a line that says just `end`, and only then refused, even if its name is missing or bad.
+- An upload is always read up to a line that says just `end`, and only then refused, even if its name is missing or bad. That line isn't part of the model, so spaces, tabs, CRs and form feeds around `end` are ignored, as they are in a request.
+- Only the CR just before an LF belongs to a line's ending. So a model's line that ends in CR CR LF has a control character.
 - Blank lines between requests are ignored. A line that doesn't begin with a command closes the connection, and so does a line or an upload of over 1 MiB, 70 minutes without a request, or a line that's left unfinished for a minute.
 - The server takes as many clients as its memory and file descriptors allow. The next is told `bye full`, unless it can take the place of one that has sent nothing.

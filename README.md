@@ -51,7 +51,9 @@ NEEDS is `needs all of A B C`, `needs any of A B C`, `needs 2 of A B C` (at leas
 
 A line's first `#` begins a comment if it starts the line, or follows a space or a tab. Anywhere else, as in `pdu#1`, the model is refused. That can't catch a stray space: in `component pdu #1 needs feed`, all from the `#` on is a comment, so `pdu` needs nothing.
 
-A model that an earlier version saved may break these rules. You can still list, show, replace and delete it, but a `check` or a `search` gets the refusal that its upload would now get.
+A model is also refused if a line holds a control character, even in a comment. Those are U+0000 to U+001F except the tab, U+007F to U+009F, U+2028 and U+2029. Lines may end in CR LF, and a comment may hold any other text.
+
+A model that an earlier version saved may break these rules. You can still list, show, replace and delete it, but a `check` or a `search` gets the refusal that its upload would now get. `show` sends each of its control characters as one space.
 
 ## Requests
 Each request gets one reply, in order. SERVICE may be any piece of the model.

@@ -8,6 +8,7 @@ part proofs/model_text
 
 import graph
 import ./model { max_pieces, Model, Piece }
+import ./protocol
 
 const max_name_size = 64
 
@@ -19,6 +20,7 @@ pub type ModelError =
   | bad_name(line: Int)
   | bad_count(line: Int)
   | hash_in_word(line: Int)
+  | control_character(line: Int)
   | repeated_need(line: Int, name: Text)
   | repeated_piece(line: Int, name: Text)
   | unknown_need(line: Int, name: Text)
@@ -33,6 +35,7 @@ pub ModelError is Shown {
       :bad_name(line) => "line {line}: {name_rule}"
       :bad_count(line) => "line {line}: expected all, any, or a count from 1 to the number of needs"
       :hash_in_word(line) => "line {line}: a comment needs a space before its #"
+      :control_character(line) => "line {line}: it has a control character"
       :repeated_need(line, name) => "line {line}: {name} is listed twice"
       :repeated_piece(line, name) => "line {line}: {name} is already defined"
       :unknown_need(line, name) => "line {line}: {name} isn't defined"
@@ -51,6 +54,7 @@ pub fn is_name(word: Str) -> Bool {
     and word.bytes.all(byte => byte.is_letter() or byte.is_digit() or "-_.:/".has(byte))
 }
 
+// Lines end in LF alone here, since the connection has already dropped the CR of each CR LF.
 pub fn parse(source: Str) -> Model {
   definitions = parse_definitions(source)
   var model = Model()
@@ -72,6 +76,7 @@ fn parse_definitions(source: Str) -> Map<Str, Definition> {
   var definitions = Map<Str, Definition>(), line = 0
   for text in source.split('\n') {
     line += 1
+    if text.chars.any(protocol.is_control) { fail ModelError.control_character(line) }
     content = without_comment(line, text)
     if content.is_blank() { continue }
 

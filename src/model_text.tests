@@ -10,7 +10,7 @@ test "pieces may come in any order, among comments and blank lines" {
     service shop needs all of db web
     service db needs 2 of a b c  # a quorum
 
-    service web needs any of a b\r
+    service web needs any of a b
       component a needs rack
     component b
     component c
@@ -52,6 +52,22 @@ test "names are short and plain" {
   expect parse("service s needs {name}") fails :bad_name(1)
 }
 
+test "a comment may hold any character but a control character" {
+  var allowed = "component a #"
+  for code in 0..=0x10_ffff {
+    char = Char.of(u32(code)) else continue
+    if code is 0..=8 | 11..=31 | 127..=159 | 0x2028 | 0x2029 {
+      for line in ["# {char}", "{char}", "component{char}b", "component b {char}"] {
+        expect parse("component a\n{line}\n{line}") fails :control_character(2)
+      }
+    } else if char != '\n' {
+      allowed.push_char(char)
+    }
+  }
+
+  expect parse(allowed).pieces.size == 1
+}
+
 test "a cycle is refused, and only its own pieces are named" {
   expect parse("component a needs a") fails :cycle(["a"])
   expect parse("service s needs a\ncomponent a needs b\ncomponent b needs a") fails :cycle(
@@ -69,6 +85,7 @@ test "a model may be a chain as long as the limit, and no longer" {
 expect parse("component a\nservice s needs 2 of a a") fails :repeated_need(2, "a")
 expect parse("component a\ncomponent a") fails :repeated_piece(2, "a")
 expect parse("component a\nservice s needs any of a b") fails :unknown_need(2, "b")
+expect parse("component a\ncomponent b#\ncomponent c#") fails :hash_in_word(2)
 expect parse("# nothing\n") fails :empty
 
 type Word = component | service | needs | all | any | of | a | b | c

@@ -93,21 +93,48 @@ fn parse_limits(words: [Str]) -> SearchLimits? {
   limits
 }
 
+// A client could take one of these for the end of a line, or a terminal for a command.
+pub fn is_control(char: Char) -> Bool {
+  char != '\t' and Int(char) is 0..=0x1f | 0x7f..=0x9f | 0x2028 | 0x2029
+}
+
 // A reply of several lines begins with their number. Each of `lines` ends with a newline.
 pub fn listing(lines: Str) -> Text {
   spec line_count = lines.bytes.count_of('\n')
-  spec shown = utf8_chars(lines).map(code => if may_be_sent(code) { code } else { ' ' })
-  claim utf8_chars(result) == utf8_chars("ok {line_count}\n") + shown
+  spec header = "ok {line_count}\n"
+  claim utf8_chars(result) == utf8_chars(header) + as_shown(lines)
 
   // A client sees just as many lines as were announced, and nothing that could pass for another.
   claim result.bytes.count_of('\n') == 1 + line_count
-  claim every code in utf8_chars(result) { may_be_sent(code) }
+  claim every code in utf8_chars(result) { may_be_sent(code) } by { ascii_may_be_sent(header) }
 
-  "ok {lines.count("\n")}\n{lines}"
+  var reply = "ok {lines.bytes.count(byte => byte == '\n')}\n"
+  prove reply == header
+  for char in lines.chars {
+    invariant utf8_chars(reply) + as_shown(_rest) == utf8_chars(header) + as_shown(lines)
+    invariant reply.bytes.count_of('\n') + _rest.bytes.count_of('\n') == 1 + line_count
+
+    shown = if char != '\n' and is_control(char) { ' ' } else { char }
+    proof utf8_push(reply, Int(shown))
+    reply.push_char(shown)
+  }
+
+  reply
 }
 
 spec fn may_be_sent(code: Int) -> Bool {
   code is '\t' | '\n' | ' '..='~' or (code >= 0xa0 and code is not 0x2028 | 0x2029)
+}
+
+spec fn as_shown(text: [u8]) -> [Int] {
+  utf8_chars(text).map(code => if may_be_sent(code) { code } else { ' ' })
+}
+
+proof fn ascii_may_be_sent(text: [u8]) {
+  require every byte in text { byte is '\n' | ' '..='~' }
+  claim every code in utf8_chars(text) { may_be_sent(code) }
+
+  if text.size > 0 { ascii_may_be_sent(text[1..]) }
 }
 
 pub fn down_line(repairs: [Text]) -> Text { "down{repairs.map(name => " {name}").join("")}\n" }
