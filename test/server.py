@@ -22,7 +22,7 @@ TWO_CORES = {"STET_CORES": "2"}  # Searches then share one thread, on any machin
 class Client:
     def __init__(self):
         self.socket = socket.create_connection(("127.0.0.1", PORT), timeout=120)
-        self.reader = self.socket.makefile("r")
+        self.reader = self.socket.makefile("r", encoding="utf-8")
 
     def send(self, request):
         self.socket.sendall(f"{request}\n".encode())
@@ -150,6 +150,22 @@ def check_densest_model():
     assert found == [] and int(ending.removeprefix("ended 2 timed_out finished ")) < len(copies)
 
 
+def check_longest_comment():
+    """It's shown whole, and a mistake is found in the very last character of an upload."""
+    client, head = Client(), "component s #"
+    line = head + "\u00e9" * ((MAX_UPLOAD_BYTES - len(head) - 1) // 2)
+    assert len(line.encode()) + 1 == MAX_UPLOAD_BYTES
+    client.upload("long", [line])
+    for bad_line, reason in [
+        (line[:-1] + "\u0085", "it has a control character"),
+        ("component s#".rjust(MAX_UPLOAD_BYTES - 1), "a comment needs a space before its #"),
+    ]:
+        assert client.ask(f"upload long\n{bad_line}\nend") == f"error bad_model line 1: {reason}"
+    assert client.ask("show long") == "ok 1"
+    assert client.line() == line
+    assert client.ask("check long s s") == "down s"
+
+
 def check_most_models():
     count = int(Client().ask("models").split()[1])
     client = Client()
@@ -259,6 +275,7 @@ run_server([
     check_questions_during_many_searches,
     check_widest_model,
     check_densest_model,
+    check_longest_comment,
     check_most_models,
 ])
 run_server([check_full_server], before_start=allow_few_files)  # It has the last one's models.
