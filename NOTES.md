@@ -1,11 +1,7 @@
 # Notes
 
 ## Open questions
-- **Who may use the server?** SPEC.md has no accounts, and a model is a map of a company's weak points. So the server listens only on the loopback address, and everyone who can reach it shares all the models.
-- **Can a piece that needs others also break by itself?** The model's author chooses. A `component` can, as a rack does, and a `service` can't. Only components appear in combinations.
-- **Is a component that's listed twice in one piece's needs a shared one?** It's more likely a typing slip that would hide a missing replica, so that model is refused.
-- **Should a cancel overtake a slow `check` on its own connection?** It doesn't, so that replies stay in order. That connection's search lines wait too, while their time runs. The alternative is to number the requests.
-- **Should memory be rationed?** It isn't. A full catalog takes over 1 GB, and a client is admitted with room for one large search though it may run eight. Near the limit, requests end in a reset. The alternative is fewer clients, or a smaller catalog.
+None.
 
 ## Rules that must always hold
 1. Every combination that I'm shown stops the service.
@@ -20,6 +16,14 @@
 10. Whatever was uploaded, and whenever, `show` sends just as many lines as it announces, with no control character inside any.
 
 ## Other rules
+The owner has decided these:
+- The server listens only on the loopback address, and everyone who can reach it shares all the models.
+- A `component` can break, even if it needs others, and a `service` can't. Only components appear in combinations.
+- A model is refused if a piece lists a need twice, since that's likely a slip that would hide a missing replica.
+- Replies stay in order, so a cancel waits behind a slow `check` on its own connection. That connection's search lines wait too, while their time runs.
+- Memory isn't rationed. A client is admitted with room for one large search, though it may run eight.
+
+These are as built:
 - A component that's named twice in a `check` counts once.
 - The names on a line are in ASCII order. Combinations of one size come in no promised order.
 - A search that reaches its `size` ends with `complete` if it already knows that there are no larger combinations. So `size_limit` doesn't mean that there are any.

@@ -84,6 +84,8 @@ A search's lines arrive between replies, so you can go on sending requests, and 
 
 A model may have 10,000 pieces and 1 MiB of text, and the server holds 1,000 models. A connection may run 8 searches at once, each for up to an hour. A search of 200 replicated services on 100 shared hosts finds its 5,000 combinations in well under a second. But the problem is exponential, and many models will finish only their smaller sizes.
 
+Memory isn't rationed. A full catalog, of 1,000 models of 1 MiB, takes a little over 1 GB of memory and as much disk, and clients and their searches need more. If memory runs short, requests end in a reset of their connection.
+
 ## What's proved
 These hold for every model, once it has been read.
 
