@@ -87,7 +87,7 @@ A model may have 10,000 pieces and 1 MiB of text, and the server holds 1,000 mod
 Memory isn't rationed. A full catalog, of 1,000 models of 1 MiB, takes a little over 1 GB of memory and as much disk, and clients and their searches need more. If memory runs short, requests end in a reset of their connection.
 
 ## What's proved
-These hold for every model, once it has been read.
+What's said here of searches and checks holds for every model, once it has been read.
 
 **What a search says**
 - Each combination in a `found` line stops the service, and repairing any one of its members brings the service back. It lists each member once, however many pieces share it.
@@ -104,10 +104,16 @@ These hold for every model, once it has been read.
 - A name finds the piece that has that name, and a model keeps each piece as it was added.
 - A `check` gives the right `up` or `down` for the names in it, with just the right single repairs. It refuses a name only if it's unknown, or is said to be broken and isn't a component. Working out the answer ends, and doesn't panic.
 
+**Comments and listings**
+- Dropping a line's comment keeps all that's before its first `#`, and cuts no word short. It refuses the line just when that `#` follows something other than a space or a tab.
+- Whatever lines are put in an `ok N` reply, N is their number. Each control character inside one becomes a space, and the rest is unchanged.
+
 The proofs take Stet's libraries on trust, and assume that the functions which spell out a line return.
 
 ## What's only tested
-- Reading a request or a model's text, and spelling out replies and lines. Random models are compared with a plain version. With up to 9 components it tries every outage, and with up to 40 it builds each piece's combinations from those of its needs.
+- The rest of reading a request or a model's text, and of spelling out replies and lines. Random models are compared with a plain version. With up to 9 components it tries every outage, and with up to 40 it builds each piece's combinations from those of its needs.
+- That a model with a control character or a misplaced `#` is refused with the right line number, whether it's uploaded now or was saved earlier.
+- That `show` makes its `ok N` reply from all of a model's lines, each with its line ending.
 - That the three stages, which run in different tasks, are joined up and keep moving. Long searches are cut at random points by cancels, time limits, bad lines and shutdowns, and one is canceled among several on a connection. Each of their lines is compared with the plain version.
 - That an interrupted search gets its `ended` line, with the right reason, even if a shutdown interrupts a request.
 - The time limits, and what happens to a client that's idle, stops reading, or finds the server full.
