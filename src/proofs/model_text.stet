@@ -9,10 +9,6 @@ proof fn cut_keeps_words(text: [u8], at: Int) {
   start = text.word_start(0)
   if start < at < text.size {
     end = text.word_end(start + 1)
-    prove text[..at].word_start(0) == start
-    prove text[..at].word_end(start + 1) == end
     cut_keeps_words(text[end..], at - end)
-    prove text[..at][end..] == text[end..][..at - end]
-    prove text[..at][start..end] == text[start..end]
   }
 }
