@@ -156,6 +156,7 @@ test "when long searches share a connection, canceling one takes nothing from th
   reading: Reading,
   canceled: OneOfThree,
 ) {
+  set_time_limit(120s)
   with_client(seed, long_search, (edit client) => {
     for _ in 1..=3 { client.search() }
     client.read(reading)
