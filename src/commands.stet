@@ -7,6 +7,7 @@ import ./model { Model, PieceId }
 import ./model_text
 import ./outage { Outage }
 import ./protocol { Refusal, SearchId, SearchLimits, Target }
+import ./selection { are_known, select, selected }
 import ./session { Session }
 
 pub fn upload(name: Str, source: Str) -> Text {
@@ -37,15 +38,12 @@ pub fn check(target: Target, broken: [Text]) -> Text {
 }
 
 fn describe_outage(model: Frozen<Model>, service_name: Str, broken: [Text]) -> Text {
-  spec combination = model.combination_of(broken)
+  spec combination = selected(model, broken)
   claim never panics
   claim terminates
 
-  // It answers unless a name is unknown, or what's said to be broken isn't a component.
-  claim succeeds
-    == (model.find(service_name) is not none and every name in broken {
-      model.find(name) is some(id) and model.pieces[id].is_component
-    })
+  // It answers unless the service is unknown, or an item stands for no component.
+  claim succeeds == (model.find(service_name) is not none and are_known(model, broken))
 
   // The reply is what the model says of that outage, with just the repairs that would end it.
   claim if succeeds and model.find(service_name) is some(service) {
@@ -60,8 +58,7 @@ fn describe_outage(model: Frozen<Model>, service_name: Str, broken: [Text]) -> T
   }
 
   service = find_piece(model, service_name)
-  var outage = Outage.of(model, broken.map(name => find_component(model, name)))
-  prove outage.broken == combination
+  var outage = Outage.of(model, select(model, broken))
   if not outage.down[service] { return "up\n" }
 
   var effort = Effort()
@@ -95,10 +92,4 @@ fn load(name: Str) -> Frozen<Model> {
 
 fn find_piece(model: Model, name: Str) -> PieceId {
   model.find(name) else fail Refusal.no_such_piece(name)
-}
-
-fn find_component(model: Model, name: Str) -> PieceId {
-  id = find_piece(model, name)
-  if not model.pieces[id].is_component { fail Refusal.not_a_component(name) }
-  id
 }

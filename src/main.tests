@@ -408,6 +408,40 @@ test "a check refuses a name that it can't use, and doesn't answer without it" {
   })
 }
 
+test "a check takes patterns among its components, and its reply names components" {
+  with_server(() => {
+    expect upload("ann", "shop", shop) == "saved 9"
+    expect send("ann", "check shop writes feed-* feed-a") == "down feed-a feed-b"
+    expect send("ann", "check shop writes db-1* *k-2") == "down db-1 rack-2"
+    expect send("ann", "check shop writes db-*") == "down"
+    expect send("ann", "check shop writes *-3") == "up"
+  })
+}
+
+test "a pattern has to match a component, and a model or a service is never a pattern" {
+  with_server(() => {
+    expect upload("ann", "shop", shop) == "saved 9"
+    expect send("ann", "check shop writes * writ*") == "error no_such_piece writ*"
+    expect send("ann", "check shop writes Rack-*") == "error no_such_piece Rack-*"
+    expect send("ann", "check shop db-* db-1") == "error no_such_piece db-*"
+    expect send("ann", "check sho* writes") == "error no_such_model"
+  })
+}
+
+test "a check may have any number of names, but only 100 patterns, of up to 64 characters each" {
+  usage = "error usage check MODEL SERVICE [COMPONENT...]"
+  with_server(() => {
+    expect upload("ann", "shop", shop) == "saved 9"
+    expect send("ann", "check shop writes {"*-3 ".repeat(100)}{"db-3 ".repeat(500)}") == "up"
+    expect send("ann", "check shop writes {"*-3 ".repeat(101)}") == usage
+    expect send("ann", "check shop writes {"*".repeat(63)}3") == "up"
+    expect send("ann", "check shop writes {"*".repeat(64)}3") == usage
+    for item in ["{"\u{e9}".repeat(63)}*", "x".repeat(65)] {
+      expect send("ann", "check shop writes {item}") == "error no_such_piece {item}"
+    }
+  })
+}
+
 test "a check of any piece, with names in any order or repeated, gets the plain account's reply" (
   seed: u64,
 ) {

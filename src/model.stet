@@ -82,10 +82,6 @@ pub fn Model.add(edit self, take piece: Piece) {
 
 pub spec fn size_of(combination: [Bool]) -> Int { combination.count(is_broken => is_broken) }
 
-pub spec fn Model.combination_of(self, names: [Text]) -> [Bool] {
-  @pieces.map(piece => names.has(piece.name))
-}
-
 // Whether a list names just the members of a combination, and each of them once.
 pub spec fn lists_members(members: [PieceId], combination: [Bool]) -> Bool {
   members.size == size_of(combination)

@@ -30,12 +30,14 @@ pub fn Outage.new(model: Frozen<Model>) -> Outage {
   Outage { model, broken: nothing, down: nothing, slack }
 }
 
-pub fn Outage.of(model: Frozen<Model>, components: [PieceId]) -> Outage {
-  claim identical(result.model, model)
-  claim every id, is_broken in result.broken { is_broken == components.has(id) }
+pub fn Outage.of(model: Frozen<Model>, broken: [Bool]) -> Outage {
+  require broken.size == model.pieces.size
+  claim identical(result.model, model) and result.broken == broken
 
   var outage = Outage(model)
-  for component in components { outage.set_broken(component, true) }
+  for id, is_broken in broken {
+    if is_broken { outage.set_broken(id, true) }
+  }
 
   outage
 }

@@ -2,6 +2,10 @@
 
 pub const max_search_time = 1h
 
+// Each pattern is tried on every component, so a request may have only so many.
+const max_patterns = 100
+const max_pattern_size = 64
+
 pub type SearchId = Int
 
 // The piece that a question is about.
@@ -66,7 +70,7 @@ pub fn parse(line: Str) -> Request {
     ["show", ..] => fail Refusal.usage("show MODEL")
     ["delete", model] => :delete(model)
     ["delete", ..] => fail Refusal.usage("delete MODEL")
-    ["check", model, service, ..] =>
+    ["check", model, service, ..] if are_patterns_within_limits(words[3..]) =>
       :check(Target { model, service }, words[3..].map(word => copy word))
     ["check", ..] => fail Refusal.usage("check MODEL SERVICE [COMPONENT...]")
     ["search", model, service, ..] if parse_limits(words[3..]) is some(limits) =>
@@ -91,6 +95,13 @@ fn parse_limits(words: [Str]) -> SearchLimits? {
   }
 
   limits
+}
+
+pub fn is_pattern(item: Str) -> Bool { item.has('*') }
+
+fn are_patterns_within_limits(items: [Str]) -> Bool {
+  items.count(is_pattern) <= max_patterns
+    and items.all(item => not is_pattern(item) or item.char_count() <= max_pattern_size)
 }
 
 // A client could take one of these for the end of a line, or a terminal for a command.
