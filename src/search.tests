@@ -1,5 +1,7 @@
 import ./model_text
-import ./sketch { Sketch }
+import ./outage { Outage }
+import ./question { Question }
+import ./sketch { Scope, Sketch }
 
 fn start(source: Str, service: Str) -> Search {
   model = Frozen.of(model_text.parse(source))
@@ -47,8 +49,17 @@ test "a component that only matters when the service is already down is in no co
 
 expect combinations("component s") == ["s"]
 
-fn expect_plain_answers(plain: Sketch, expected: [List<Text>]) {
-  var search = start(plain.source(), plain.service()), found = List<List<Text>>()
+fn start_narrowed(plain: Sketch, scope: Scope) -> Search {
+  model = Frozen.of(model_text.parse(plain.source()))
+  service = model.find(plain.service()) else panic("the service is missing")
+  parts = model.pieces.map(piece => piece.name[1..].to_int() else panic("not a part's name"))
+  outage = Outage.of(model, parts.map(part => scope.broken.has(part)))
+  question = Question(outage, service, parts.map(part => scope.may_break(part)))
+  Search(question.remaining_model(), service)
+}
+
+fn expect_plain_answers(plain: Sketch, expected: [List<Text>], scope: Scope = Scope {}) {
+  var search = start_narrowed(plain, scope), found = List<List<Text>>()
   while not search.is_complete {
     size_before = search.finished_size
     if search.unmeasured_step() is some(members) { found.push(search.names(members)) }
@@ -76,6 +87,30 @@ test "a search of a model with dozens of components finds just the plain account
 ) {
   (plain, expected) = sketch.large_with_combinations(seed, 50)
   expect_plain_answers(plain, expected)
+}
+
+test "a narrowed search finds just what trying every further outage finds, smallest first" (
+  seed: u64,
+) {
+  plain = Sketch(seed)
+  for offset in 1..=20 {
+    scope = plain.scope(seed +% u64(offset))
+    if plain.further_combinations(scope) is some(expected) {
+      expect_plain_answers(plain, expected, scope)
+    }
+  }
+}
+
+test "a narrowed search of dozens of components finds just the plain account's combinations" (
+  seed: u64,
+) {
+  (plain, _) = sketch.large_with_combinations(seed, 50)
+  for offset in 1..=5 {
+    scope = plain.scope(seed +% u64(offset))
+    if not plain.is_stopped_by(scope.broken) and plain.built_combinations(scope) is some(expected) {
+      expect_plain_answers(plain, expected, scope)
+    }
+  }
 }
 
 // ## Effort

@@ -117,14 +117,47 @@ pub fn Sketch.combinations(self) -> List<List<Text>> {
     .map(broken => names(broken))
 }
 
+// ## Narrowed questions
+
+// Without `only`, any component may break.
+pub data Scope { broken: List<Int> = [], only: List<Int>? = none, except: List<Int> = [] }
+
+// Draws three lists of components, which may overlap, or be empty.
+pub fn Sketch.scope(self, seed: u64) -> Scope {
+  var rng = random.new(seed)
+  components = List.filled_by(@parts.size, i => Int(i)).filter(i => @parts[i].can_break)
+  Scope {
+    broken: components.filter(_ => rng.below(6) == 0),
+    only: if rng.below(2) == 0 { components.filter(_ => rng.below(4) > 0) } else { none },
+    except: components.filter(_ => rng.below(6) == 0),
+  }
+}
+
+pub fn Scope.may_break(self, part: Int) -> Bool {
+  not @broken.has(part) and not @except.has(part) and (@only?.has(part) else true)
+}
+
+// Returns each minimal combination of further failures, or none if the service is already down.
+pub fn Sketch.further_combinations(self, scope: Scope) -> List<List<Text>>? {
+  if @is_stopped_by(scope.broken) { return none }
+  @outages()
+    .filter(further => {
+      further.all(part => scope.may_break(part))
+        and @is_stopped_by(scope.broken + further)
+        and further.all(part => @single_repairs(scope.broken + further).has(part))
+    })
+    .map(further => names(further))
+}
+
 // ## Larger models
 // These have too many outages to try, so each part's combinations are built from those of its
 // needs. A combination has a bit for each of its members.
 
 const max_ways = 4_000
 
-// Returns none if some part has too many combinations to list quickly.
-pub fn Sketch.built_combinations(self) -> List<List<Text>>? {
+// Returns none if some part has too many combinations to list quickly. A part that's already down
+// has just the empty one.
+pub fn Sketch.built_combinations(self, scope: Scope = Scope {}) -> List<List<Text>>? {
   var ways = List<List<u64>>()
   for i, part in @parts {
     enough = match part.amount {
@@ -134,7 +167,8 @@ pub fn Sketch.built_combinations(self) -> List<List<Text>>? {
     }
 
     ways.push(try ways_to_lose(enough, part.needs.map(need => ways[need])))
-    if part.can_break { ways[i].push(1 << i) }
+    if scope.broken.has(i) { ways[i] = [0] }
+    if part.can_break and scope.may_break(i) and ways[i] != [0] { ways[i].push(1 << i) }
   }
 
   all_parts = List.filled_by(@parts.size, i => Int(i))
@@ -176,4 +210,11 @@ test "building combinations gives the same ones as trying every outage" (seed: u
   plain = Sketch(seed)
   expect plain.built_combinations() is some(built)
     and built.sorted() == plain.combinations().sorted()
+}
+
+test "building further combinations gives the same ones as trying every outage" (seed: u64) {
+  plain = Sketch(seed)
+  scope = plain.scope(seed +% 1)
+  expect plain.built_combinations(scope) is some(built)
+    and built.sorted() == (plain.further_combinations(scope) else [[]]).sorted()
 }
