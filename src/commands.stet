@@ -6,7 +6,8 @@ import ./effort { Effort }
 import ./model { Model, PieceId }
 import ./model_text
 import ./outage { Outage }
-import ./protocol { Refusal, SearchId, SearchLimits, Target }
+import ./protocol { Narrowing, Refusal, SearchId, SearchLimits, Target }
+import ./question { Question }
 import ./selection { are_known, select, selected }
 import ./session { Session }
 
@@ -68,11 +69,53 @@ fn describe_outage(model: Frozen<Model>, service_name: Str, broken: [Text]) -> T
 }
 
 // The search keeps the model as it is now, even if that's later replaced or deleted.
-pub fn search(target: Target, limits: SearchLimits) -> Text {
+pub fn search(target: Target, limits: SearchLimits, narrowing: Narrowing) -> Text {
   model = load(target.model)
-  service = find_piece(model, target.service)
-  id = shared_state.change(Session, (state, tx) => state.start(edit tx, model, service, limits))
+  question = cores.compute(() => Frozen.of(pose_question(model, target.service, narrowing)))
+    else fail Refusal.interrupted
+  id = shared_state.change(Session, (state, tx) => state.start(edit tx, question, limits))
   "started {id}\n"
+}
+
+fn pose_question(model: Frozen<Model>, service_name: Str, narrowing: Narrowing) -> Question {
+  spec broken = selected(model, narrowing.broken)
+  claim never panics
+  claim terminates
+
+  // Every item is checked, even one that another list overrides.
+  claim succeeds
+    == (model.find(service_name) is some(service)
+      and are_known(model, narrowing.broken)
+      and are_known(model, narrowing.only)
+      and are_known(model, narrowing.except)
+      and not model.stops(broken, service))
+
+  claim if succeeds {
+    identical(result.outage.model, model)
+      and model.find(service_name) == result.service
+      and result.outage.broken == broken
+  }
+
+  // `broken` wins over both the other lists, and `except` wins over `only`.
+  claim if succeeds {
+    every id, piece in model.pieces {
+      result.may_break[id]
+        == (piece.is_component
+          and not broken[id]
+          and not selected(model, narrowing.except)[id]
+          and (narrowing.only.is_empty() or selected(model, narrowing.only)[id]))
+    }
+  }
+
+  service = find_piece(model, service_name)
+  outage = Outage.of(model, select(model, narrowing.broken))
+  only = select(model, narrowing.only)
+  except = select(model, narrowing.except)
+  if outage.down[service] { fail Refusal.already_down }
+
+  allowed =
+    List.filled_by(only.size, id => (narrowing.only.is_empty() or only[id]) and not except[id])
+  Question(outage, service, allowed)
 }
 
 pub fn cancel(id: SearchId) -> Text {

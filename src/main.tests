@@ -523,6 +523,128 @@ test "the stream of a random model has just the plain account's combinations" {
   })
 }
 
+// ## Narrowed searches
+
+// Returns the combinations of a search that ends `complete`, in alphabetical order within each
+// size.
+fn finds(connection: Str, request: Str) -> List<Text> {
+  lines = send(connection, "search {request}").lines()
+  id = lines[0].strip_prefix("started ") else panic("{request} got {lines[0]}")
+  expect lines.last() == "ended {id} complete"
+
+  found = lines.filter_map(line => line.strip_prefix("found {id} ")).map(members => copy members)
+  expect found.is_sorted_by(members => members.count(" "))
+  found.sorted_by(members => (members.count(" "), members[..]))
+}
+
+test "a search with broken components finds the further failures, and counts only those" {
+  with_server(() => {
+    expect upload("ann", "shop", shop) == "saved 9"
+    expect finds("ann", "shop writes broken rack-2") == ["db-1", "db-2", "rack-1", "feed-a feed-b"]
+    expect finds("ann", "shop writes broken feed-a,db-3,feed-a")
+      == ["db-1", "db-2", "feed-b", "rack-1"]
+
+    lines = send("ann", "search shop writes broken rack-2 size 1").lines()
+    expect lines[1..4].sorted() == ["found 3 db-1", "found 3 db-2", "found 3 rack-1"]
+    expect lines[4..] == ["finished 3 1", "ended 3 size_limit finished 1"]
+  })
+}
+
+test "a component that may not break is in no combination, but still goes down with its needs" {
+  with_server(() => {
+    expect upload("ann", "shop", shop) == "saved 9"
+    for request in ["writes only rack-*,feed-*", "writes except db-*", "db-1 except db-1"] {
+      expect finds("ann", "shop {request}") == ["rack-1", "feed-a feed-b"]
+    }
+
+    expect finds("ann", "shop writes except rack-*")
+      == ["db-1 db-2", "db-1 db-3", "db-2 db-3", "feed-a feed-b"]
+  })
+}
+
+test "broken wins over except, which wins over only, and none of them outlasts its search" {
+  with_server(() => {
+    expect upload("ann", "shop", shop) == "saved 9"
+    expect finds("ann", "shop writes except rack-*,feed-b only *-1,feed-* broken rack-2")
+      == ["db-1"]
+    expect finds("ann", "shop writes only db-3").is_empty()
+    expect finds("ann", "shop writes except *").is_empty()
+    expect finds("ann", "shop writes") == [
+      "rack-1", "db-1 db-2", "db-1 db-3", "db-1 rack-2", "db-2 db-3", "db-2 rack-2",
+      "feed-a feed-b",
+    ]
+  })
+}
+
+const search_usage =
+  "error usage search MODEL SERVICE [seconds N] [size N] [broken LIST] [only LIST] [except LIST]"
+
+test "a search with a slip in any item is refused, and takes no id" {
+  with_server(() => {
+    expect upload("ann", "shop", shop) == "saved 9"
+    for (options, refusal) in [
+      ("broken rack-1", "error already_down"),
+      ("only writes", "error not_a_component writes"),
+      ("only rack-*,writ*", "error no_such_piece writ*"),
+      ("only db-1 except Rack-*", "error no_such_piece Rack-*"),
+      ("broken rack", "error no_such_piece rack"),
+      ("except * only db-4", "error no_such_piece db-4"),
+      ("only", search_usage),
+      ("only db-1,", search_usage),
+      ("only db-1,,db-2", search_usage),
+      ("except ,db-1", search_usage),
+      ("broken db-1 broken db-3", search_usage),
+      ("only db-1 size 1 only db-1", search_usage),
+      ("except db-1 except db-3", search_usage),
+    ] {
+      expect send("bo", "search shop writes {options}") == refusal
+    }
+
+    expect send("bo", "search shop db-1 broken db-1") == "error already_down"
+    expect send("bo", "search shop writes").lines()[0] == "started 1"
+  })
+}
+
+test "a search may have any number of names, but only 100 patterns in all its lists together" {
+  lists =
+    "broken {"*-3,".repeat(40)}db-3 only {"db-*,db-1,".repeat(40)}db-1 except {"*-2,".repeat(19)}"
+  with_server(() => {
+    expect upload("ann", "shop", shop) == "saved 9"
+    expect finds("ann", "shop writes {lists}{"*".repeat(63)}2") == ["db-1"]
+    expect send("ann", "search shop writes {lists}{"*".repeat(64)}2") == search_usage
+    expect send("ann", "search shop writes {lists}*-2,*-2") == search_usage
+  })
+}
+
+test "a piece may have the name of an option" {
+  with_server(() => {
+    source = "component only\ncomponent size\nservice broken needs any of only size"
+    expect upload("ann", "odd", source) == "saved 3"
+    expect finds("ann", "odd broken broken size only only") == ["only"]
+  })
+}
+
+test "a search of a random model, with options in any order, finds the plain account's combinations" (
+  seed: u64,
+) {
+  plain = Sketch(seed)
+  with_server(() => {
+    expect upload("ann", "random", plain.source()) == "saved {plain.parts.size}"
+    for offset in 1..=5 {
+      scope = plain.scope(seed +% u64(offset))
+      var options = scope.options(), rng = random.new(seed)
+      rng.shuffle(edit options)
+
+      request = "random {plain.service()} {options.join(" ")}"
+      if plain.further_combinations(scope) is some(expected) {
+        expect finds("ann", request).sorted() == expected.map(members => members.join(" ")).sorted()
+      } else {
+        expect send("ann", "search {request}") == "error already_down"
+      }
+    }
+  })
+}
+
 // ## Interrupted searches
 
 const layer_count = 6

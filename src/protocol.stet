@@ -18,13 +18,16 @@ pub spec fn SearchLimits.allows(self, size: Int) -> Bool {
   if @max_size is some(limit) { size <= limit }
 }
 
+// The items of a search's three lists. A list that wasn't given is empty.
+pub data Narrowing { broken: List<Text> = [], only: List<Text> = [], except: List<Text> = [] }
+
 pub type Request =
   | upload(model: Text)
   | models
   | show(model: Text)
   | delete(model: Text)
   | check(target: Target, broken: List<Text>)
-  | search(target: Target, limits: SearchLimits)
+  | search(target: Target, limits: SearchLimits, narrowing: Narrowing)
   | cancel(SearchId)
 
 // A line that doesn't begin with a command.
@@ -37,6 +40,7 @@ pub type Refusal =
   | no_such_search
   | no_such_piece(Text)
   | not_a_component(Text)
+  | already_down
   | too_many_models
   | too_many_searches
   | interrupted
@@ -51,6 +55,7 @@ pub fn Refusal.reply(self) -> Text {
     :no_such_search => "error no_such_search\n"
     :no_such_piece(name) => "error no_such_piece {name}\n"
     :not_a_component(name) => "error not_a_component {name}\n"
+    :already_down => "error already_down\n"
     :too_many_models => "error too_many_models\n"
     :too_many_searches => "error too_many_searches\n"
     :interrupted => "error interrupted\n"
@@ -73,28 +78,40 @@ pub fn parse(line: Str) -> Request {
     ["check", model, service, ..] if are_patterns_within_limits(words[3..]) =>
       :check(Target { model, service }, words[3..].map(word => copy word))
     ["check", ..] => fail Refusal.usage("check MODEL SERVICE [COMPONENT...]")
-    ["search", model, service, ..] if parse_limits(words[3..]) is some(limits) =>
-      :search(Target { model, service }, limits)
-    ["search", ..] => fail Refusal.usage("search MODEL SERVICE [seconds N] [size N]")
+    ["search", model, service, ..] if parse_options(words[3..]) is some((limits, narrowing)) =>
+      :search(Target { model, service }, limits, narrowing)
+    ["search", ..] => fail Refusal.usage(
+      "search MODEL SERVICE [seconds N] [size N] [broken LIST] [only LIST] [except LIST]"
+    )
     ["cancel", word] if word.to_int() is some(id) => :cancel(id)
     ["cancel", ..] => fail Refusal.usage("cancel SEARCH")
     else => fail UnknownCommand {}
   }
 }
 
-fn parse_limits(words: [Str]) -> SearchLimits? {
-  var limits = SearchLimits {}
+fn parse_options(words: [Str]) -> (SearchLimits, Narrowing)? {
+  var limits = SearchLimits {}, narrowing = Narrowing {}
   for pair in words.chunks(2) {
-    number = try Size.of(try (try pair.get(1)).to_int())
+    value = try pair.get(1)
     match pair[0] {
-      "seconds" if 1 <= number <= max_search_time.seconds() =>
-        limits.time = Duration.from_seconds(number)
-      "size" if number >= 1 => limits.max_size = number
+      "seconds" if value.to_int() is some(count) and 1 <= count <= max_search_time.seconds() =>
+        limits.time = Duration.from_seconds(count)
+      "size" => limits.max_size = try SizeLimit.of(try value.to_int())
+      "broken" if narrowing.broken.is_empty() => narrowing.broken = try parse_list(value)
+      "only" if narrowing.only.is_empty() => narrowing.only = try parse_list(value)
+      "except" if narrowing.except.is_empty() => narrowing.except = try parse_list(value)
       else => return none
     }
   }
 
-  limits
+  items = narrowing.broken + narrowing.only + narrowing.except
+  if not are_patterns_within_limits(items.map(item => item[..])) { return none }
+  (limits, narrowing)
+}
+
+fn parse_list(word: Str) -> List<Text>? {
+  items = word.split(',').map(item => copy item)
+  if items.has("") { none } else { items }
 }
 
 pub fn is_pattern(item: Str) -> Bool { item.has('*') }

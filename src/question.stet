@@ -1,6 +1,6 @@
 // What a search is asked: with some components already broken, which further failures would stop a
 // service? It's answered by searching a smaller model, of just what's still up and may break.
-import ./model { is_within, Model, Piece, PieceId }
+import ./model { is_within, Model, Piece, PieceId, size_of }
 import ./outage { Outage }
 
 pub type Question {
@@ -82,4 +82,10 @@ spec fn Question.is_stopped_by(self, combination: [Bool]) -> Bool {
 spec fn Question.along_with_broken(self, combination: [Bool]) -> [Bool] {
   range_list(0, @outage.broken.size)
     .map(id => @outage.broken.get(id) == true or combination.get(id) == true)
+}
+
+pub proof fn Question.has_no_empty_answer(self) {
+  claim every combination: List<Bool> {
+    if @is_answer(combination) { size_of(combination) > 0 }
+  }
 }

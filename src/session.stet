@@ -3,8 +3,8 @@
 // line claims just what the lines before it delivered.
 import shared_state { SharedState, Tx }
 import tasks
-import ./model { Model, PieceId }
 import ./protocol { Ending, Refusal, SearchId, SearchLimits }
+import ./question { Question }
 import ./transcript { Job, Transcript }
 
 pub const max_searches = 8
@@ -50,8 +50,7 @@ pub fn State.has_room(self) -> Bool { @outbox.size < max_backlog }
 pub fn State.start(
   edit self,
   edit tx: Tx,
-  model: Frozen<Model>,
-  service: PieceId,
+  question: Frozen<Question>,
   limits: SearchLimits,
 ) -> SearchId {
   claim fails == (old @running.size >= max_searches)
@@ -61,12 +60,12 @@ pub fn State.start(
       and @outbox == old @outbox
       and @running.get(result) is some(search)
       and not search.has_worker
-      and identical(search.transcript, Transcript(Job { id: result, model, service, limits }))
+      and identical(search.transcript, Transcript(Job { id: result, question, limits }))
   }
 
   if @running.size >= max_searches { fail Refusal.too_many_searches }
   @last_id += 1
-  job = Job { id: @last_id, model, service, limits }
+  job = Job { id: @last_id, question, limits }
   @running[job.id] = Running { transcript: Transcript(job) }
   tx.wake_all(@changed)
   @last_id

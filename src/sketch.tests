@@ -119,8 +119,8 @@ pub fn Sketch.combinations(self) -> List<List<Text>> {
 
 // ## Narrowed questions
 
-// Without `only`, any component may break.
-pub data Scope { broken: List<Int> = [], only: List<Int>? = none, except: List<Int> = [] }
+// A list that's empty isn't given.
+pub data Scope { broken: List<Int> = [], only: List<Int> = [], except: List<Int> = [] }
 
 // Draws three lists of components, which may overlap, or be empty.
 pub fn Sketch.scope(self, seed: u64) -> Scope {
@@ -128,13 +128,22 @@ pub fn Sketch.scope(self, seed: u64) -> Scope {
   components = List.filled_by(@parts.size, i => Int(i)).filter(i => @parts[i].can_break)
   Scope {
     broken: components.filter(_ => rng.below(6) == 0),
-    only: if rng.below(2) == 0 { components.filter(_ => rng.below(4) > 0) } else { none },
+    only: if rng.below(2) == 0 { components.filter(_ => rng.below(4) > 0) } else { [] },
     except: components.filter(_ => rng.below(6) == 0),
   }
 }
 
 pub fn Scope.may_break(self, part: Int) -> Bool {
-  not @broken.has(part) and not @except.has(part) and (@only?.has(part) else true)
+  not @broken.has(part) and not @except.has(part) and (@only.is_empty() or @only.has(part))
+}
+
+pub fn Scope.options(self) -> List<Text> {
+  var options = List<Text>()
+  for (option, parts) in [("broken", @broken), ("only", @only), ("except", @except)] {
+    if not parts.is_empty() { options.push("{option} {names(parts).join(",")}") }
+  }
+
+  options
 }
 
 // Returns each minimal combination of further failures, or none if the service is already down.

@@ -81,7 +81,7 @@ fn respond(edit connection: listener.Connection, request: protocol.Request) -> T
     :show(model) => commands.show(model)
     :delete(model) => commands.delete(model)
     :check(target, broken) => commands.check(target, broken)
-    :search(target, limits) => commands.search(target, limits)
+    :search(target, limits, narrowing) => commands.search(target, limits, narrowing)
     :cancel(id) => commands.cancel(id)
   }
 }

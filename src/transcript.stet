@@ -1,9 +1,10 @@
 // All that one search has told its client. A line can only be added if it's true, so these claims
-// are rules 1 to 5 of NOTES.md, wherever the search is cut off.
-import ./model { lists_members, Model, PieceId, size_of }
+// are rules 1 to 5, 11 and 12 of NOTES.md, wherever the search is cut off.
+import ./model { lists_members, PieceId, size_of }
 import ./protocol { Ending, SearchId, SearchLimits }
+import ./question { Question }
 
-pub data Job { id: SearchId, model: Frozen<Model>, service: PieceId, limits: SearchLimits }
+pub data Job { id: SearchId, question: Frozen<Question>, limits: SearchLimits }
 
 pub type Line = found(List<PieceId>) | finished(Size) | ended(Ending, finished_size: Size)
 
@@ -28,7 +29,7 @@ pub fn Transcript.new(job: Job) -> Transcript {
   claim identical(result.job, job) and result.finished_size == 0 and not result.has_ended
   claim result.lines.is_empty() and result.text().is_empty()
 
-  prove job.is_finished([], 0) by { job.model.nothing_stops_nothing(job.service) }
+  prove job.is_finished([], 0) by { job.question.has_no_empty_answer() }
   Transcript { job }
 }
 
@@ -50,7 +51,7 @@ pub fn Transcript.add(edit self, line: Line) -> Text {
 
 pub fn Line.text(self, job: Job) -> Text {
   match self {
-    :found(members) => protocol.found_line(job.id, job.model.names(members))
+    :found(members) => protocol.found_line(job.id, job.question.outage.model.names(members))
     :finished(size) => protocol.finished_line(job.id, size)
     :ended(ending, size) => protocol.ended_line(job.id, ending, size)
   }
@@ -60,7 +61,7 @@ pub fn Line.text(self, job: Job) -> Text {
 
 pub spec fn Line.may_follow(self, earlier: [Line], job: Job) -> Bool {
   match self {
-    // It's minimal and new, no larger than was asked for, and all the smaller ones came before it.
+    // It's a new answer, no larger than was asked for, and all the smaller ones came before it.
     :found(members) => job.limits.allows(members.size)
       and job.has_all_up_to(earlier, members.size - 1)
       and any combination: List<Bool> {
@@ -74,9 +75,9 @@ pub spec fn Line.may_follow(self, earlier: [Line], job: Job) -> Bool {
   }
 }
 
-// Whether a combination is minimal, and none of the lines gives it.
+// Whether a combination answers the question, and none of the lines gives it.
 pub spec fn Job.is_missing(self, lines: [Line], combination: [Bool]) -> Bool {
-  @model.is_minimal(combination, @service) and every line in lines {
+  @question.is_answer(combination) and every line in lines {
     if line is :found(members) { not lists_members(members, combination) }
   }
 }
