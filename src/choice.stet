@@ -5,9 +5,16 @@ import ./estimate { Estimate }
 import ./model { PieceId }
 import ./survey { Survey }
 
+// Every outage of this many components can be tried in a few thousand steps.
+const few_components = 12
+
+// Splitting on causes suits a model with many components. But if there are only a few, it meets the
+// same outages again under each piece that they take down, which can take exponentially long.
+pub type Tactic = causes | components_if_few
+
 // Settles which needs take a piece down before it looks inside any of them. That keeps unrelated
 // ways to fail in separate branches, even if they share components.
-pub fn open_fact(branch: Branch, survey: Survey, estimate: Estimate) -> Fact {
+pub fn open_fact(branch: Branch, survey: Survey, estimate: Estimate, tactic: Tactic) -> Fact {
   proved require survey.is_of(branch), estimate.is_of(branch, survey)
   proved require estimate.could_stop(branch, survey, branch.service)
   claim never panics
@@ -18,6 +25,10 @@ pub fn open_fact(branch: Branch, survey: Survey, estimate: Estimate) -> Fact {
     every cause in causes { cause < id }
   } by {
     survey.causes_matter(branch, id)
+  }
+
+  if tactic is :components_if_few and has_few_components(branch, survey) {
+    return :breaks(cheapest_component(branch, survey, estimate, branch.service))
   }
 
   var id = branch.service
@@ -45,6 +56,19 @@ pub fn open_fact(branch: Branch, survey: Survey, estimate: Estimate) -> Fact {
 
   proof estimate.has_way_down(branch, survey, id)
   :breaks(id)
+}
+
+// The assumptions count too. Otherwise a large search would try every outage of a few components in
+// each of its many small branches.
+fn has_few_components(branch: Branch, survey: Survey) -> Bool {
+  proved require survey.is_of(branch)
+
+  var count = branch.assumptions.size
+  for id, users in survey.users {
+    if users > 0 and branch.worst.broken[id] and not branch.best.down[id] { count += 1 }
+  }
+
+  count <= few_components
 }
 
 // Returns the causes of a piece that aren't down yet, but could be.

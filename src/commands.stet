@@ -2,6 +2,7 @@
 import cores
 import shared_state
 import ./catalog
+import ./choice { Tactic }
 import ./effort { Effort }
 import ./model { Model, PieceId }
 import ./model_text
@@ -115,7 +116,8 @@ fn pose_question(model: Frozen<Model>, service_name: Str, narrowing: Narrowing) 
 
   allowed =
     List.filled_by(only.size, id => (narrowing.only.is_empty() or only[id]) and not except[id])
-  Question(outage, service, allowed)
+  tactic: Tactic = if narrowing == Narrowing {} { :causes } else { :components_if_few }
+  Question(outage, service, allowed, tactic)
 }
 
 pub fn cancel(id: SearchId) -> Text {

@@ -1,12 +1,15 @@
 // What a search is asked: with some components already broken, which further failures would stop a
 // service? It's answered by searching a smaller model, of just what's still up and may break.
+import ./choice { Tactic }
 import ./model { is_within, Model, Piece, PieceId, size_of }
 import ./outage { Outage }
+import ./search { Search }
 
 pub type Question {
   pub readonly outage: Outage,  // what's already broken
   pub readonly service: PieceId,
   pub readonly may_break: List<Bool>,
+  tactic: Tactic,
 }
   claim @service < @may_break.size == @outage.down.size and not @outage.down[@service]
   claim every id, piece in @outage.model.pieces {
@@ -14,7 +17,12 @@ pub type Question {
   }
 
 // A further failure has to be an allowed component that isn't broken already.
-pub fn Question.new(take outage: Outage, service: PieceId, allowed: [Bool]) -> Question {
+pub fn Question.new(
+  take outage: Outage,
+  service: PieceId,
+  allowed: [Bool],
+  tactic: Tactic,
+) -> Question {
   require service < allowed.size == outage.down.size and not outage.down[service]
   claim identical(result.outage, old outage) and result.service == service
   claim every id, piece in result.outage.model.pieces {
@@ -25,11 +33,19 @@ pub fn Question.new(take outage: Outage, service: PieceId, allowed: [Bool]) -> Q
     allowed.size,
     id => outage.model.pieces[id].is_component and allowed[id] and not outage.broken[id],
   )
-  Question { outage, service, may_break }
+  Question { outage, service, may_break, tactic }
+}
+
+pub fn Question.search(self) -> Search {
+  claim result.finished_size == 0 and not result.is_complete
+  claim every combination: List<Bool> { result.owes(combination) == @is_answer(combination) }
+  claim result.model().pieces.size == @may_break.size
+
+  Search(@remaining_model(), @service, @tactic)
 }
 
 // Returns a model whose minimal combinations are just the answers. Each piece keeps its id.
-pub fn Question.remaining_model(self) -> Frozen<Model> {
+fn Question.remaining_model(self) -> Frozen<Model> {
   claim result.pieces.size == @may_break.size
   claim every combination: List<Bool> {
     result.is_minimal(combination, @service) == @is_answer(combination)

@@ -54,8 +54,8 @@ fn start_narrowed(plain: Sketch, scope: Scope) -> Search {
   service = model.find(plain.service()) else panic("the service is missing")
   parts = model.pieces.map(piece => piece.name[1..].to_int() else panic("not a part's name"))
   outage = Outage.of(model, parts.map(part => scope.broken.has(part)))
-  question = Question(outage, service, parts.map(part => scope.may_break(part)))
-  Search(question.remaining_model(), service)
+  tactic: Tactic = if scope == Scope {} { :causes } else { :components_if_few }
+  Question(outage, service, parts.map(part => scope.may_break(part)), tactic).search()
 }
 
 fn expect_plain_answers(plain: Sketch, expected: [List<Text>], scope: Scope = Scope {}) {
@@ -117,7 +117,19 @@ test "a narrowed search of dozens of components finds just the plain account's c
 
 // Returns the number of combinations of each size that stop "s", or none if that takes too long.
 fn counts_within(max_steps: Size, source: Str) -> Map<Int, Int>? {
-  var search = start(source, "s"), counts = Map<Int, Int>()
+  count_by_size(max_steps, start(source, "s"))
+}
+
+// The same, if only the components whose names begin with "rack" may break.
+fn rack_counts_within(max_steps: Size, source: Str) -> Map<Int, Int>? {
+  model = Frozen.of(model_text.parse(source))
+  service = model.find("s") else panic("s is missing")
+  racks = model.pieces.map(piece => piece.name.starts_with("rack"))
+  count_by_size(max_steps, Question(Outage(model), service, racks, :components_if_few).search())
+}
+
+fn count_by_size(max_steps: Size, take search: Search) -> Map<Int, Int>? {
+  var counts = Map<Int, Int>()
   for _ in 0..max_steps {
     if search.unmeasured_step() is some(members) { counts.increment(members.size) }
     if search.is_complete { return counts }
@@ -168,4 +180,41 @@ test "a piece that many paths lead to is searched once" {
   }
 
   expect counts_within(1_000, source) == Map.of_pairs([(1, 2)])
+}
+
+test "a question about three racks takes a few steps, however many hosts they hold" {
+  var source = "service s needs all of {numbered("host", 300)}\n"
+  for i in 0..3 { source.add("component rack{i}\n") }
+  for i in 0..300 {
+    source.add("component host{i} needs any of rack{i % 3} rack{(i + 1) % 3}\n")
+  }
+
+  expect rack_counts_within(30, source) == Map.of_pairs([(2, 3)])
+}
+
+test "a question about racks takes a few steps if only two matter, however many paths lead to them" {
+  var source = "component tier0 needs rack1\nservice s needs tier40\n"
+  for i in 0..50 { source.add("component rack{i}\n") }
+  for tier in 1..=40 {
+    source.add("component tier{tier} needs all of a{tier} b{tier}\n")
+    for side in ["a", "b"] {
+      source.add("component {side}{tier} needs any of tier{tier - 1} rack0\n")
+    }
+  }
+
+  expect rack_counts_within(30, source) == Map.of_pairs([(2, 1)])
+}
+
+test "a question about many racks doesn't try every outage of each site's few" {
+  var source = "service s needs all of {numbered("site", 20)}\n"
+  for site in 0..20 {
+    source.add("service site{site} needs all of {numbered("pair{site}-", 5)}\n")
+    for pair in 0..5 {
+      racks = "rack{site}-{pair}-"
+      source.add("service pair{site}-{pair} needs any of {numbered(racks, 2)}\n")
+      source.add("component {racks}0\ncomponent {racks}1\n")
+    }
+  }
+
+  expect rack_counts_within(2_000, source) == Map.of_pairs([(2, 100)])
 }

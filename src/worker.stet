@@ -31,10 +31,7 @@ type Feed { search: Search, transcript: Transcript }
 fn Feed.new(job: Job) -> Feed {
   claim identical(result.transcript, Transcript(job))
 
-  Feed {
-    search: Search(job.question.remaining_model(), job.question.service),
-    transcript: Transcript(job),
-  }
+  Feed { search: job.question.search(), transcript: Transcript(job) }
 }
 
 // Runs the searches that the client starts, until it's canceled.
