@@ -624,6 +624,40 @@ test "a piece may have the name of an option" {
   })
 }
 
+test "a question about three racks is answered, though the full search would never end" {
+  hosts = List.filled_by(300, i => "host-{i + 1}")
+  var pool = "service web needs 150 of {hosts.join(" ")}"
+  for rack in 1..=3 { pool.add("\ncomponent rack-{rack}") }
+  for i, host in hosts { pool.add("\ncomponent {host} needs rack-{i / 100 + 1}") }
+
+  with_server(() => {
+    expect upload("ann", "pool", pool) == "saved 304"
+    expect finds("ann", "pool web only rack-* seconds 5")
+      == ["rack-1 rack-2", "rack-1 rack-3", "rack-2 rack-3"]
+    expect finds("ann", "pool web except host-* seconds 5 broken {hosts[..51].join(",")}")
+      == ["rack-2", "rack-3"]
+  })
+}
+
+test "however searches race with an upload, each matches its own items in the version it searches" {
+  with_server(() => {
+    expect upload("ann", "m", "component a1\ncomponent b1\nservice s needs any of a1 b1")
+      == "saved 3"
+    replacement = "component b2\ncomponent a2\ncomponent a3\nservice s needs 2 of b2 a2 a3"
+    (saved, after_b, without_b) = simulate(
+      only: [],
+      () => tasks.all(
+        () => upload("ann", "m", replacement),
+        () => finds("bo", "m s broken b* only a*"),
+        () => finds("cy", "m s except b*"),
+      ),
+    )
+    expect saved == "saved 4"
+    expect after_b == ["a1"] or after_b == ["a2", "a3"]
+    expect without_b.is_empty() or without_b == ["a2 a3"]
+  })
+}
+
 test "a search of a random model, with options in any order, finds the plain account's combinations" (
   seed: u64,
 ) {

@@ -122,10 +122,14 @@ pub fn Sketch.combinations(self) -> List<List<Text>> {
 // A list that's empty isn't given.
 pub data Scope { broken: List<Int> = [], only: List<Int> = [], except: List<Int> = [] }
 
+fn Sketch.components(self) -> List<Int> {
+  List.filled_by(@parts.size, i => Int(i)).filter(i => @parts[i].can_break)
+}
+
 // Draws three lists of components, which may overlap, or be empty.
 pub fn Sketch.scope(self, seed: u64) -> Scope {
   var rng = random.new(seed)
-  components = List.filled_by(@parts.size, i => Int(i)).filter(i => @parts[i].can_break)
+  components = @components()
   Scope {
     broken: components.filter(_ => rng.below(6) == 0),
     only: if rng.below(2) == 0 { components.filter(_ => rng.below(4) > 0) } else { [] },
@@ -211,6 +215,23 @@ pub fn large_with_combinations(seed: u64, members: Int) -> (Sketch, List<List<Te
     plain = Sketch.large(u64(rng.below(1 << 50)))
     if plain.built_combinations() is some(all) and all.sum(each => each.size) >= members {
       return (plain, all)
+    }
+  }
+}
+
+// The same for a narrowed question. Longer lists would seldom leave enough combinations.
+pub fn large_with_further_combinations(
+  seed: u64,
+  members: Int,
+) -> (Sketch, Scope, List<List<Text>>) {
+  var rng = random.new(seed)
+  loop {
+    plain = Sketch.large(u64(rng.below(1 << 50)))
+    var components = plain.components()
+    rng.shuffle(edit components)
+    scope = Scope { broken: [components[0]], only: components[2..], except: [components[2]] }
+    if plain.built_combinations(scope) is some(all) and all.sum(each => each.size) >= members {
+      return (plain, scope, all)
     }
   }
 }

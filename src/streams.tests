@@ -4,7 +4,7 @@ import net
 import tasks
 import server/scenarios { send_sigterm, set_disk_fault, wait }
 import ./main
-import ./sketch
+import ./sketch { Scope, Sketch }
 
 with scenarios
 
@@ -14,6 +14,7 @@ const padding: Text = "_".repeat(60)
 type Client {
   socket: net.Conn,
   service: Text,
+  options: Text,                   // what narrows each of its searches
   combinations: List<List<Text>>,  // what the plain account gives for the uploaded model
   received: List<u8> = [],
   is_closed: Bool = false,
@@ -22,9 +23,19 @@ type Client {
 // Runs a scenario with a client that has uploaded a model with at least this much to report.
 fn with_client(seed: u64, members: Int, scenario: fn(edit Client)) {
   (plain, combinations) = sketch.large_with_combinations(seed, members)
+  with_question(plain, Scope {}, combinations, scenario)
+}
+
+fn with_question(
+  plain: Sketch,
+  scope: Scope,
+  combinations: [List<Text>],
+  scenario: fn(edit Client),
+) {
+  options = scope.options().join(" ").replace(" p", " {padding}p").replace(",", ",{padding}")
   scenarios.run(main.main, settings: ["--port", "8090", "--data", "data"], () => {
     socket = net.connect("127.0.0.1", 8090) catch e { panic("{e}") }
-    var client = Client { socket, service: padding + plain.service(), combinations }
+    var client = Client { socket, service: padding + plain.service(), options, combinations }
     client.send("upload random{plain.source().replace(" p", " {padding}p")}\nend")
     client.read()
     expect replace(edit client.received, []) == "saved {plain.parts.size}\n"
@@ -36,7 +47,7 @@ fn Client.send(self, request: Str) { expect Net.write(@socket, "{request}\n") is
 
 fn Client.search(self, max_size: Int? = none, seconds: Int = 50) {
   size: Text = if max_size is some(limit) { "size {limit}" } else { "" }
-  @send("search random {@service} seconds {seconds} {size}")
+  @send("search random {@service} seconds {seconds} {size} {@options}")
 }
 
 // Reads this many bytes, or fewer if the server goes quiet.
@@ -106,19 +117,31 @@ test "wherever a search is cut off, its lines agree with the plain account" (
   reading: Reading,
   cut: Cut,
 ) {
-  with_client(seed, long_search, (edit client) => {
-    client.search(seconds: 5)
-    client.read(reading)
-    match cut {
-      :cancel => client.send("cancel 1")
-      :time_limit => wait(6s)
-      :bad_line => client.send("quit")
-      :shutdown => client.read_through_shutdown()
-    }
+  with_client(seed, long_search, (edit client) => client.expect_cut_search(reading, cut))
+}
 
-    client.read()
-    expect client.checked_ending(1) == cut.ending
-  })
+test "wherever a narrowed search is cut off, its lines agree with the plain account" (
+  seed: u64,
+  reading: Reading,
+  cut: Cut,
+) {
+  set_time_limit(120s)
+  (plain, scope, combinations) = sketch.large_with_further_combinations(seed, long_search)
+  with_question(plain, scope, combinations, (edit client) => client.expect_cut_search(reading, cut))
+}
+
+fn Client.expect_cut_search(edit self, reading: Reading, cut: Cut) {
+  @search(seconds: 5)
+  @read(reading)
+  match cut {
+    :cancel => @send("cancel 1")
+    :time_limit => wait(6s)
+    :bad_line => @send("quit")
+    :shutdown => @read_through_shutdown()
+  }
+
+  @read()
+  expect @checked_ending(1) == cut.ending
 }
 
 type Millis = Int where 0 <= it <= 4_500
