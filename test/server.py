@@ -15,6 +15,7 @@ MAX_PIECES = 10_000
 MAX_UPLOAD_BYTES = 1 << 20
 MAX_SEARCHES = 8
 MAX_MODELS = 1_000
+MAX_PATTERNS = 100
 FEW_FILES = 128  # The server takes only as many clients as its file descriptors allow.
 TWO_CORES = {"STET_CORES": "2"}  # Searches then share one thread, on any machine.
 
@@ -150,6 +151,112 @@ def check_densest_model():
     assert found == [] and int(ending.removeprefix("ended 2 timed_out finished ")) < len(copies)
 
 
+def check_narrowed_densest_model():
+    """A client runs all the searches that it may, and each has its own remains of the model."""
+    client, names = Client(), short_names(MAX_PIECES - 1)
+    search, copies = f"search dense {names[-1]}", names[:5000]
+    assert client.ask(f"{search} broken {','.join(copies)}") == "error already_down"
+    assert client.ask(f"{search} broken {','.join(copies[3:])} seconds 10") == "started 1"
+    assert client.read_to_end() == ([copies[:3]], "ended 1 complete")
+
+    numbers = range(2, 2 + MAX_SEARCHES)
+    for number in numbers:
+        assert client.ask(f"{search} broken {copies[number]}") == f"started {number}"
+    time.sleep(1)
+    for number in numbers:
+        assert client.ask(f"cancel {number}") == f"canceling {number}"
+        assert client.read_to_end()[1].startswith(f"ended {number} canceled ")
+
+
+def check_longest_lists():
+    """A request is filled with names, and a slip is found in the very last one."""
+    client = Client()
+    client.upload("pair", group("s", "any", ["a", "b"]))
+    count = (MAX_UPLOAD_BYTES - 40) // 2
+    assert client.ask(f"check pair s {'a ' * count}b") == "down a b"
+    assert client.ask(f"check pair s {'a ' * count}c") == "error no_such_piece c"
+    assert client.ask(f"search pair s except {'a,' * count}c") == "error no_such_piece c"
+    assert client.ask(f"search pair s broken {'a,' * count}a") == "started 1"
+    assert client.read_to_end() == ([["b"]], "ended 1 complete")
+
+
+def check_questions_during_matching():
+    """The most patterns, with the most stars, are tried on the most names of the longest size."""
+    names = [name.rjust(64, "a") for name in short_names(MAX_PIECES)]
+    patterns = ["*a" * 29 + f"a*{name[-3:]}*" for name in names[:MAX_PATTERNS]]
+    matcher, client = Client(), Client()
+    matcher.upload("long-names", [f"component {name}" for name in names])
+    client.upload("small", ["component s"])
+
+    def match():
+        target = f"long-names {names[0]}"
+        assert matcher.ask(f"check {target} {' '.join(patterns)}") == f"down {names[0]}"
+        number = matcher.ask(f"search {target} only {','.join(patterns)}").removeprefix("started ")
+        assert matcher.read_to_end() == ([names[:1]], f"ended {number} complete")
+
+    def slowest_answer_as_share_of_matching():
+        with ThreadPoolExecutor(1) as pool:
+            began, matching, slowest = time.monotonic(), pool.submit(match), 0
+            while not matching.done():
+                start = time.monotonic()
+                assert client.ask("check small s") == "up"
+                slowest = max(slowest, time.monotonic() - start)
+        matching.result()
+        return slowest / (time.monotonic() - began)
+
+    # If either request held up other clients, an answer would take nearly half the time, every time.
+    assert min(slowest_answer_as_share_of_matching() for _ in range(5)) < 0.25
+
+
+def check_three_racks():
+    """As many hosts as fit are each on two of the racks, and the service needs them all."""
+    client, hosts = Client(), short_names(MAX_PIECES - 4)
+    client.upload("racks", [
+        *[f"component rack-{rack}" for rack in range(3)],
+        *[
+            f"component {host} needs any of rack-{at % 3} rack-{(at + 1) % 3}"
+            for at, host in enumerate(hosts)
+        ],
+        f"service s needs all of {' '.join(hosts)}",
+    ])
+    assert client.ask("search racks s only rack-* seconds 2") == "started 1"
+    found, ending = client.read_to_end()
+    assert sorted(found) == [["rack-0", "rack-1"], ["rack-0", "rack-2"], ["rack-1", "rack-2"]]
+    assert ending == "ended 1 complete"
+
+
+def check_racks_beside_endless_hosts():
+    client, hosts = Client(), [f"host-{number}" for number in range(1, 301)]
+    client.upload("pool", [
+        *[f"component rack-{rack}" for rack in [1, 2, 3]],
+        *[f"component {host} needs rack-{at // 100 + 1}" for at, host in enumerate(hosts)],
+        f"service web needs 150 of {' '.join(hosts)}",
+    ])
+    assert client.ask("search pool web except rack-*") == "started 1"
+    lines = []
+
+    def read_until(start):
+        while not (line := client.line(skipping="finished")).startswith(start):
+            lines.append(line)
+        return line
+
+    read_until("found 1 ")
+    client.send("search pool web only rack-* seconds 5")
+    assert read_until("ended") == "ended 2 complete"
+    client.send("cancel 1")
+    assert read_until("ended") == "ended 1 canceled finished 150"
+
+    assert sorted(line for line in lines if not line.startswith("found 1 ")) == [
+        "canceling 1",
+        "found 2 rack-1 rack-2",
+        "found 2 rack-1 rack-3",
+        "found 2 rack-2 rack-3",
+        "started 2",
+    ]
+    found = [line.split()[2:] for line in lines if line.startswith("found 1 ")]
+    assert all(len(members) == len(set(members) & set(hosts)) == 151 for members in found)
+
+
 def check_longest_comment():
     """It's shown whole, and a mistake is found in the very last character of an upload."""
     client, head = Client(), "component s #"
@@ -275,6 +382,11 @@ run_server([
     check_questions_during_many_searches,
     check_widest_model,
     check_densest_model,
+    check_narrowed_densest_model,
+    check_longest_lists,
+    check_questions_during_matching,
+    check_three_racks,
+    check_racks_beside_endless_hosts,
     check_longest_comment,
     check_most_models,
 ])
