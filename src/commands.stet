@@ -114,10 +114,13 @@ fn pose_question(model: Frozen<Model>, service_name: Str, narrowing: Narrowing) 
   except = select(model, narrowing.except)
   if outage.down[service] { fail Refusal.already_down }
 
-  allowed =
-    List.filled_by(only.size, id => (narrowing.only.is_empty() or only[id]) and not except[id])
+  may_break = List.filled_by(model.pieces.size, id => {
+    is_listed = if narrowing.only.is_empty() { model.pieces[id].is_component } else { only[id] }
+    is_listed and not except[id] and not outage.broken[id]
+  })
+
   tactic: Tactic = if narrowing == Narrowing {} { :causes } else { :components_if_few }
-  Question(outage, service, allowed, tactic)
+  Question(outage, service, may_break, tactic)
 }
 
 pub fn cancel(id: SearchId) -> Text {

@@ -1,107 +1,100 @@
 // What a search is asked: with some components already broken, which further failures would stop a
 // service? It's answered by searching a smaller model, of just what's still up and may break.
 import ./choice { Tactic }
-import ./model { is_within, Model, Piece, PieceId, size_of }
+import ./model { is_within, Model, Piece, PieceId }
 import ./outage { Outage }
-import ./search { Search }
 
 pub type Question {
-  pub readonly outage: Outage,  // what's already broken
   pub readonly service: PieceId,
-  pub readonly may_break: List<Bool>,
-  tactic: Tactic,
+  pub readonly tactic: Tactic,
+
+  // Each piece has the same id and name here as in the whole model.
+  pub readonly remaining: Frozen<Model>,
+
+  // Only claims need these, so a search doesn't hold two models.
+  pub readonly outage: ProofOnly<Outage>,  // the whole model, and what's already broken
+  pub readonly may_break: ProofOnly<List<Bool>>,
 }
-  claim @service < @may_break.size == @outage.down.size and not @outage.down[@service]
-  claim every id, piece in @outage.model.pieces {
-    if @may_break[id] { piece.is_component and not @outage.broken[id] }
+  claim @service < @may_break.size
+    and @may_break.size == @remaining.pieces.size == @outage.model.pieces.size
+  claim every id, piece in @outage.model.pieces { @remaining.pieces[id].name == piece.name }
+  claim every combination: List<Bool> {
+    @remaining.is_minimal(combination, @service) == @is_answer(combination)
   }
 
-// A further failure has to be an allowed component that isn't broken already.
 pub fn Question.new(
-  take outage: Outage,
+  outage: Outage,
   service: PieceId,
-  allowed: [Bool],
+  may_break: [Bool],
   tactic: Tactic,
 ) -> Question {
-  require service < allowed.size == outage.down.size and not outage.down[service]
-  claim identical(result.outage, old outage) and result.service == service
-  claim every id, piece in result.outage.model.pieces {
-    result.may_break[id] == (piece.is_component and allowed[id] and not result.outage.broken[id])
+  require service < may_break.size == outage.down.size and not outage.down[service]
+  require every id, piece in outage.model.pieces {
+    if may_break[id] { piece.is_component }
   }
 
-  may_break = List.filled_by(
-    allowed.size,
-    id => outage.model.pieces[id].is_component and allowed[id] and not outage.broken[id],
-  )
-  Question { outage, service, may_break, tactic }
-}
+  claim identical(result.outage, outage) and result.service == service
+  claim result.may_break == may_break
 
-pub fn Question.search(self) -> Search {
-  claim result.finished_size == 0 and not result.is_complete
-  claim every combination: List<Bool> { result.owes(combination) == @is_answer(combination) }
-  claim result.model().pieces.size == @may_break.size
-
-  Search(@remaining_model(), @service, @tactic)
-}
-
-// Returns a model whose minimal combinations are just the answers. Each piece keeps its id.
-fn Question.remaining_model(self) -> Frozen<Model> {
-  claim result.pieces.size == @may_break.size
-  claim every combination: List<Bool> {
-    result.is_minimal(combination, @service) == @is_answer(combination)
+  Question {
+    service,
+    tactic,
+    remaining: remaining_model(outage, may_break),
+    outage: proof_only(outage),
+    may_break: proof_only(may_break),
   }
+}
 
-  if not @is_narrowed() { return @outage.model }
+fn remaining_model(outage: Outage, may_break: [Bool]) -> Frozen<Model> {
+  proved require may_break.size == outage.down.size
+
+  if not outage.broken.has(true)
+      and may_break == outage.model.pieces.map(piece => piece.is_component) {
+    return outage.model
+  }
 
   var remaining = Model()
-  for id in 0..@may_break.size { remaining.add(@remaining_piece(id)) }
+  for id, piece in outage.model.pieces {
+    // A piece that's already down is cut off from the rest. Those that needed it require as many of
+    // their other needs as before.
+    is_up = not outage.down[id]
+    remaining.add(Piece {
+      name: piece.name,
+      is_component: is_up and may_break[id],
+      needs: piece.needs.filter(need => is_up and not outage.down[need]),
+      required: if is_up { piece.required } else { 0 },
+    })
+  }
 
   Frozen.of(remaining)
 }
 
-fn Question.is_narrowed(self) -> Bool {
-  @may_break != @outage.model.pieces.map(piece => piece.is_component)
-}
-
-// A piece that's already down is cut off from the rest. Those that needed it require as many of
-// their other needs as before.
-fn Question.remaining_piece(self, id: PieceId) -> Piece {
-  piece = @outage.model.pieces[id]
-  if @outage.down[id] {
-    return Piece { name: piece.name, is_component: false, needs: [], required: 0 }
-  }
-
-  Piece {
-    name: piece.name,
-    is_component: @may_break[id],
-    needs: piece.needs.filter(need => not @outage.down[need]),
-    required: piece.required,
-  }
-}
-
 // ## What a question means
+
+pub spec fn Question.is_answer(self, combination: [Bool]) -> Bool {
+  is_further_failure(@outage, @may_break, @service, combination)
+}
 
 // It holds only components that may break, stops the service along with what's already broken, and
 // has no member to spare.
-pub spec fn Question.is_answer(self, combination: [Bool]) -> Bool {
-  is_within(combination, @may_break)
-    and @is_stopped_by(combination)
+spec fn is_further_failure(
+  outage: Outage,
+  may_break: [Bool],
+  service: PieceId,
+  combination: [Bool],
+) -> Bool {
+  is_within(combination, may_break)
+    and outage.model.stops(along_with(outage.broken, combination), service)
     and every id in 0..combination.size {
-      if combination[id] { not @is_stopped_by(combination.with_item_at(id, false)) }
+      if combination[id] {
+        not outage.model.stops(
+          along_with(outage.broken, combination.with_item_at(id, false)),
+          service,
+        )
+      }
     }
 }
 
-spec fn Question.is_stopped_by(self, combination: [Bool]) -> Bool {
-  @outage.model.stops(@along_with_broken(combination), @service)
-}
-
-spec fn Question.along_with_broken(self, combination: [Bool]) -> [Bool] {
-  range_list(0, @outage.broken.size)
-    .map(id => @outage.broken.get(id) == true or combination.get(id) == true)
-}
-
-pub proof fn Question.has_no_empty_answer(self) {
-  claim every combination: List<Bool> {
-    if @is_answer(combination) { size_of(combination) > 0 }
-  }
+spec fn along_with(broken: [Bool], further: [Bool]) -> [Bool] {
+  range_list(0, broken.size).map(id => broken.get(id) == true or further.get(id) == true)
 }

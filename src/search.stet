@@ -76,8 +76,6 @@ pub fn Search.new(model: Frozen<Model>, service: PieceId, tactic: Tactic = :caus
   Search { branch: Branch(model, service), tactic }
 }
 
-pub fn Search.model(self) -> Frozen<Model> { @branch.best.model }
-
 // Examines one branch, and returns the members of the combination that it found there, if any. It
 // goes over the whole model a few times, and adds what it does beyond that to `effort`.
 pub fn Search.step(edit self, edit effort: Effort) -> List<PieceId>? {

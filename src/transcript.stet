@@ -29,7 +29,10 @@ pub fn Transcript.new(job: Job) -> Transcript {
   claim identical(result.job, job) and result.finished_size == 0 and not result.has_ended
   claim result.lines.is_empty() and result.text().is_empty()
 
-  prove job.is_finished([], 0) by { job.question.has_no_empty_answer() }
+  prove job.is_finished([], 0) by {
+    job.question.remaining.nothing_stops_nothing(job.question.service)
+  }
+
   Transcript { job }
 }
 
@@ -51,7 +54,7 @@ pub fn Transcript.add(edit self, line: Line) -> Text {
 
 pub fn Line.text(self, job: Job) -> Text {
   match self {
-    :found(members) => protocol.found_line(job.id, job.question.outage.model.names(members))
+    :found(members) => protocol.found_line(job.id, job.question.remaining.names(members))
     :finished(size) => protocol.finished_line(job.id, size)
     :ended(ending, size) => protocol.ended_line(job.id, ending, size)
   }

@@ -17,7 +17,7 @@ const output_per_turn = 16 << 10
 
 // A search, along with what it has told its client.
 type Feed { search: Search, transcript: Transcript }
-  claim @search.model().pieces.size == @transcript.job.question.may_break.size
+  claim @search.is_for(@transcript.job.question.remaining, @transcript.job.question.service)
 
   // The search has yet to find just what the client has yet to be told.
   claim every combination: List<Bool> {
@@ -31,7 +31,8 @@ type Feed { search: Search, transcript: Transcript }
 fn Feed.new(job: Job) -> Feed {
   claim identical(result.transcript, Transcript(job))
 
-  Feed { search: job.question.search(), transcript: Transcript(job) }
+  search = Search(job.question.remaining, job.question.service, job.question.tactic)
+  Feed { search, transcript: Transcript(job) }
 }
 
 // Runs the searches that the client starts, until it's canceled.
@@ -126,7 +127,7 @@ fn advance(take feed: Feed) -> (Frozen<Feed>, Text) {
   claim result.0.transcript.continues(old feed.transcript, result.1)
   claim 0 <= result.0.search.steps_left() < (old feed).search.steps_left()
 
-  visits_per_step = feed.search.model().pieces.sum(piece => 1 + piece.needs.size)
+  visits_per_step = feed.transcript.job.question.remaining.pieces.sum(piece => 1 + piece.needs.size)
   var lines = "", effort = Effort()
   loop {
     invariant feed.search.steps_left() <= (old feed).search.steps_left()
