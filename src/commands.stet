@@ -114,10 +114,11 @@ fn pose_question(model: Frozen<Model>, service_name: Str, narrowing: Narrowing) 
   except = select(model, narrowing.except)
   if outage.down[service] { fail Refusal.already_down }
 
-  may_break = List.filled_by(model.pieces.size, id => {
-    is_listed = if narrowing.only.is_empty() { model.pieces[id].is_component } else { only[id] }
-    is_listed and not except[id] and not outage.broken[id]
-  })
+  var may_break = List<Bool>()
+  for id, piece in model.pieces {
+    is_listed = narrowing.only.is_empty() or only[id]
+    may_break.push(piece.is_component and is_listed and not except[id] and not outage.broken[id])
+  }
 
   tactic: Tactic = if narrowing == Narrowing {} { :causes } else { :components_if_few }
   Question(outage, service, may_break, tactic)

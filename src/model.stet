@@ -23,6 +23,11 @@ pub type Model {
   claim every id, piece in @pieces {
     piece.required <= piece.needs.size <= id and every need in piece.needs { need < id }
   }
+  claim every piece in @pieces {
+    every later in 0..piece.needs.size {
+      every earlier in 0..later { piece.needs[earlier] < piece.needs[later] }
+    }
+  }
 
   // The dependents are just the needs, turned around.
   claim every dependents in @dependents {

@@ -1,7 +1,9 @@
 // What a search is asked: with some components already broken, which further failures would stop a
 // service? It's answered by searching a smaller model, of just what's still up and may break.
+part proofs/question
+
 import ./choice { Tactic }
-import ./model { is_within, Model, Piece, PieceId }
+import ./model { count_down, is_within, Model, Piece, PieceId }
 import ./outage { Outage }
 
 pub type Question {
@@ -36,10 +38,18 @@ pub fn Question.new(
   claim identical(result.outage, outage) and result.service == service
   claim result.may_break == may_break
 
+  remaining = remaining_model(outage, may_break)
+  prove every combination: List<Bool> {
+    remaining.is_minimal(combination, service)
+      == is_further_failure(outage, may_break, service, combination)
+  } by {
+    minimal_is_answer(remaining, outage, may_break, service, combination)
+  }
+
   Question {
     service,
     tactic,
-    remaining: remaining_model(outage, may_break),
+    remaining,
     outage: proof_only(outage),
     may_break: proof_only(may_break),
   }
@@ -47,23 +57,31 @@ pub fn Question.new(
 
 fn remaining_model(outage: Outage, may_break: [Bool]) -> Frozen<Model> {
   proved require may_break.size == outage.down.size
+  claim never panics
+  claim terminates
+  claim is_remaining(result, outage, may_break)
 
   if not outage.broken.has(true)
       and may_break == outage.model.pieces.map(piece => piece.is_component) {
+    proof whole_remains(outage, may_break)
     return outage.model
   }
 
+  proof outage.model.effect_is_settled(outage.broken)
   var remaining = Model()
   for id, piece in outage.model.pieces {
+    invariant remaining.pieces.size == id
+    invariant every at, each in remaining.pieces { is_remaining_piece(each, outage, may_break, at) }
+
     // A piece that's already down is cut off from the rest. Those that needed it require as many of
     // their other needs as before.
-    is_up = not outage.down[id]
-    remaining.add(Piece {
-      name: piece.name,
-      is_component: is_up and may_break[id],
-      needs: piece.needs.filter(need => is_up and not outage.down[need]),
-      required: if is_up { piece.required } else { 0 },
-    })
+    if outage.down[id] {
+      remaining.add(Piece { name: piece.name, is_component: false, needs: [], required: 0 })
+    } else {
+      needs = piece.needs.filter(need => not outage.down[need])
+      prove needs == still_up(piece.needs, outage.down)
+      remaining.add(Piece { ..piece, is_component: may_break[id], needs })
+    }
   }
 
   Frozen.of(remaining)
