@@ -108,6 +108,15 @@ fn pose_question(model: Frozen<Model>, service_name: Str, narrowing: Narrowing) 
     }
   }
 
+  // Without options, the answers are the model's minimal combinations.
+  claim if succeeds and narrowing == Narrowing {} {
+    every combination: List<Bool> {
+      result.is_answer(combination) == model.is_minimal(combination, result.service)
+    }
+  } by {
+    result.is_whole_if_not_narrowed()
+  }
+
   service = find_piece(model, service_name)
   outage = Outage.of(model, select(model, narrowing.broken))
   only = select(model, narrowing.only)

@@ -43,6 +43,9 @@ fn flag_matches(model: Model, pattern: Str, edit flags: List<Bool>) {
 // The library gives `?` and backslashes a meaning. Here they stand for themselves, and no name has
 // one.
 fn matches(pattern: Str, name: Str) -> Bool {
+  claim never panics
+  claim terminates
+
   not pattern.has('?') and not pattern.has('\\') and glob.matches_wildcard(pattern, name)
 }
 

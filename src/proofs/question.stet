@@ -119,8 +119,7 @@ proof fn minimal_is_answer(
 }
 
 proof fn whole_remains(outage: Outage, may_break: [Bool]) {
-  require not outage.broken.has(true)
-  require may_break == outage.model.pieces.map(piece => piece.is_component)
+  require is_whole(outage, may_break)
   claim is_remaining(outage.model, outage, may_break)
 
   outage.model.settled_is_effect(outage.broken, outage.broken)
