@@ -64,11 +64,11 @@ Each request gets one reply, in order. SERVICE may be any piece of the model.
 | `models` | `ok N`, and N lines with a name on each |
 | `show MODEL` | `ok N`, and the model's N lines |
 | `delete MODEL` | `deleted` |
-| `check MODEL SERVICE [COMPONENT...]` | With those components broken, `up` or `down`. After `down` comes each one whose repair alone would bring the service back. |
-| `search MODEL SERVICE [seconds N] [size N]` | `started ID`. It runs for 60 seconds unless you give a time, and `size` is the largest combination to look for. |
+| `check MODEL SERVICE [COMPONENT...]` | With those components broken, `up` or `down`. A COMPONENT may be a pattern. After `down` comes each component whose repair alone would bring the service back. |
+| `search MODEL SERVICE [seconds N] [size N] [broken LIST] [only LIST] [except LIST]` | `started ID`. It runs for 60 seconds unless you give a time, `size` is the largest combination to look for, and the lists narrow it. Options come in any order. |
 | `cancel ID` | `canceling ID` |
 
-A refusal is `error CODE`, sometimes with details. The codes are `usage`, `bad_model`, `no_such_model`, `no_such_piece`, `no_such_search`, `not_a_component`, `too_many_models`, `too_many_searches`, `interrupted`, `not_saved` and `maybe_saved`. When the server closes a connection in good order, it says `bye` and one of `unknown_command`, `too_long`, `idle`, `full` or `shutdown`.
+A refusal is `error CODE`, sometimes with details. The codes are `usage`, `bad_model`, `no_such_model`, `no_such_piece`, `no_such_search`, `not_a_component`, `already_down`, `too_many_models`, `too_many_searches`, `interrupted`, `not_saved` and `maybe_saved`. When the server closes a connection in good order, it says `bye` and one of `unknown_command`, `too_long`, `idle`, `full` or `shutdown`.
 
 ## Searches
 A search's lines arrive between replies, so you can go on sending requests, and start more searches.
@@ -86,6 +86,34 @@ A model may have 10,000 pieces and 1 MiB of text, and the server holds 1,000 mod
 
 Memory isn't rationed. A full catalog, of 1,000 models of 1 MiB, takes a little over 1 GB of memory and as much disk, and clients and their searches need more. If memory runs short, requests end in a reset of their connection.
 
+## Narrowing a search
+    search shop writes broken rack-2         With rack-2 out, what else would stop writes?
+    search shop writes only rack-*,feed-*    Which racks and feeds would do it?
+
+| Option | Meaning |
+|-|-|
+| `broken LIST` | These components are already broken, and stay so. It wins over the other two. |
+| `only LIST` | Just these may break besides. Without it, any may. |
+| `except LIST` | These may not break, even if `only` has them. |
+
+The search sends the combinations of further failures, and their order, `size` and `finished` count just those. A component that may not break still goes down when its needs aren't met, and takes down what depends on it. If `broken` alone stops the service, the reply is `error already_down`.
+
+**`finished` and `complete` speak of the narrowed question alone.** `search shop writes only db-3` finds nothing and ends `complete`. That means that losing `db-3` wouldn't stop writes, and not that nothing would.
+
+Narrowing saves the work too. A question about three racks and 10,000 hosts takes a few hundredths of a second. But if dozens of components may break, the problem is still exponential.
+
+### Names and patterns
+A LIST is one word, of items separated by commas. An item is a name, or a pattern if it has a `*`. Each `*` matches any run of characters, even none, and a pattern stands for every component whose whole name it matches, in the same letter case. It never matches a service, and MODEL and SERVICE are never patterns. Items may overlap or repeat.
+
+Every item is checked, even one that another option overrides.
+
+| Slip | Reply |
+|-|-|
+| An unknown name, or a pattern that matches no component | `error no_such_piece ITEM` |
+| A service's name | `error not_a_component NAME` |
+| A missing LIST, an empty item, or one of the three options twice | `error usage` |
+| Over 100 patterns in a `search` or a `check`, or one of over 64 characters | `error usage` |
+
 ## What's proved
 What's said here of searches and checks holds for every model, once it has been read.
 
@@ -93,6 +121,8 @@ What's said here of searches and checks holds for every model, once it has been 
 - Each combination in a `found` line stops the service, and repairing any one of its members brings the service back. It lists each member once, however many pieces share it.
 - Smaller combinations come first, none comes twice, and none is larger than the `size` that you asked for.
 - A line that says `finished N` comes after every combination of N or fewer, wherever the search is cut off. One that says `complete` comes after them all, and nothing follows `ended`.
+- In a narrowed search, all of that is true of the further failures. Each combination holds only components that may break and aren't broken yet, stops the service along with those that are, and has no member to spare.
+- Any further failures that are allowed, and would stop the service, include one of those combinations. So if a search ends `complete` with none, the service survives all of them at once.
 - Each step of a search ends, doesn't panic, and brings it nearer to being complete. That says nothing useful about how long it takes, and memory can still run out.
 
 **The way to the client,** a stage at a time
@@ -102,7 +132,12 @@ What's said here of searches and checks holds for every model, once it has been 
 
 **Checks**
 - A name finds the piece that has that name, and a model keeps each piece as it was added.
-- A `check` gives the right `up` or `down` for the names in it, with just the right single repairs. It refuses a name only if it's unknown, or is said to be broken and isn't a component. Working out the answer ends, and doesn't panic.
+- A `check` gives the right `up` or `down` for the components that its items stand for, with just the right single repairs. Working out the answer ends, and doesn't panic.
+
+**Items,** given which names a pattern matches, which is only tested
+- An item stands for the component that it names, or every component that it matches, and never for a service.
+- Once its model is read, a `check` or a search's question is refused just if its SERVICE is unknown, any item in any list stands for no component, or a search's `broken` alone stops the service.
+- What's broken in a search is just what `broken` stands for. What may break is just what `only` allows, less `except` and `broken`. Working that out ends, and doesn't panic.
 
 **Comments and listings**
 - Dropping a line's comment keeps all that's before its first `#`, and cuts no word short. It refuses the line just when that `#` follows something other than a space or a tab.
@@ -112,9 +147,11 @@ The proofs take Stet's libraries on trust, and assume that the functions which s
 
 ## What's only tested
 - The rest of reading a request or a model's text, and of spelling out replies and lines. Random models are compared with a plain version. With up to 9 components it tries every outage, and with up to 40 it builds each piece's combinations from those of its needs.
+- Which names a pattern matches, the splitting of a LIST, and the limits on patterns. Every short pattern is compared with a plain matcher.
+- That a search is started with the question that was worked out for it, that a question about a few components ends quickly, and that other clients are answered while patterns are matched.
 - That a model with a control character or a misplaced `#` is refused with the right line number, whether it's uploaded now or was saved earlier.
 - That `show` makes its `ok N` reply from all of a model's lines, each with its line ending.
-- That the three stages, which run in different tasks, are joined up and keep moving. Long searches are cut at random points by cancels, time limits, bad lines and shutdowns, and one is canceled among several on a connection. Each of their lines is compared with the plain version.
+- That the three stages, which run in different tasks, are joined up and keep moving. Long searches, narrowed or not, are cut at random points by cancels, time limits, bad lines and shutdowns, and one is canceled among several on a connection. Each of their lines is compared with the plain version.
 - That an interrupted search gets its `ended` line, with the right reason, even if a shutdown interrupts a request.
 - The time limits, and what happens to a client that's idle, stops reading, or finds the server full.
 - Which error a refusal gives, and that each request gets just one reply.
@@ -124,5 +161,6 @@ A model's reader has to add each piece under a new name, after those that it nee
 
 ## The code
 - **model** says what a model means, **model_text** reads one, and **outage** works out what's down.
+- **selection** finds the components that names and patterns stand for. A **question** cuts its model down to what's still up and may break, and a search runs on what remains.
 - **search** walks a tree of assumptions, once for each size. In each **branch**, a **survey** finds what still matters, an **estimate** bounds the size, and **choice** picks what to assume next. Their lemmas are in src/proofs.
 - **talk** serves a connection, with **protocol**, **commands** and the saved **catalog**. A **session** holds its searches, and **worker** runs them on helper threads, in turns that are measured in **effort**. Each has a **transcript**, which makes its lines and says when one is true.
