@@ -65,7 +65,6 @@ fn describe_outage(model: Frozen<Model>, service_name: Str, broken: [Text]) -> T
 
   var effort = Effort()
   repairs = outage.single_repairs([service], edit effort)
-  prove model.lists_repairs(repairs, combination, service)
   protocol.down_line(model.names(repairs))
 }
 

@@ -149,9 +149,5 @@ pub proof fn Question.has_answer_within(self, failures: [Bool]) {
       )
   })
 
-  if spare is some(id) {
-    @has_answer_within(failures.with_item_at(id, false))
-  } else {
-    prove @is_answer(failures)
-  }
+  if spare is some(id) { @has_answer_within(failures.with_item_at(id, false)) }
 }

@@ -13,9 +13,7 @@ pub fn select(model: Model, items: [Text]) -> List<Bool> {
   claim if succeeds { result == selected(model, items) }
 
   var flags = List.filled(model.pieces.size, false)
-  for at, item in items {
-    invariant flags == selected(model, items[..at]) and are_known(model, items[..at])
-
+  for item in items {
     if is_pattern(item) {
       flag_matches(model, item, edit flags)
     } else {

@@ -29,6 +29,7 @@ pub fn Transcript.new(job: Job) -> Transcript {
   claim identical(result.job, job) and result.finished_size == 0 and not result.has_ended
   claim result.lines.is_empty() and result.text().is_empty()
 
+  // Size 0 is finished from the start, since nothing is down in what remains of the model.
   prove job.is_finished([], 0) by {
     job.question.remaining.nothing_stops_nothing(job.question.service)
   }

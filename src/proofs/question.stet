@@ -63,7 +63,6 @@ proof fn effects_agree(remaining: Model, outage: Outage, may_break: [Bool], furt
     newly[id] == (further[id] or count_down(piece.needs, newly) > piece.spares())
   } by {
     losses_add_up(outage.model.pieces[id].needs, outage.down, after, newly)
-    prove is_remaining_piece(piece, outage, may_break, id)
   }
 
   remaining.settled_is_effect(further, newly)
