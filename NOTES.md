@@ -16,6 +16,8 @@ None.
 10. Whatever was uploaded, and whenever, `show` sends just as many lines as it announces, with no control character inside any.
 11. Every combination of a narrowed search holds only components that may break, stops the service along with what's already broken, and has no member to spare.
 12. When a narrowed search says that it finished a size, I've been sent every such combination of that size and below, smallest first and once each.
+13. A search never sends me more combinations than my `count`.
+14. A search ends with `count_limit` only if it has sent just that many, and there's another that it would have sent.
 
 For a narrowed search, rules 1, 2 and 5 are read as 11 and 12 put them.
 
@@ -32,13 +34,16 @@ The owner has decided these:
 - `no_such_piece` repeats an item as it was typed.
 - An upload's `end` line isn't part of the model, so spaces, tabs, CRs and form feeds around `end` are ignored, as they are in a request.
 - Only the CR just before an LF belongs to a line's ending. So a model's line that ends in CR CR LF has a control character.
+- The limit of 100 patterns is on all of a request's lists together, and a repeated pattern counts each time. A pattern's length is in characters, not bytes.
+- Only `*` is special in a pattern. One that has a `?`, a `[` or a backslash matches nothing, since no name has those.
+- A search's time starts once its items have been matched.
+- `seconds`, `size` or `count` may be given twice. Each has to be valid, and the last one counts.
+- `count N` gives the first N combinations of the same search without it. Having sent them, a search goes on until it comes to another, or ends as it would have.
 
 These are as built:
 - A component that's named or matched twice counts once.
-- The limit of 100 patterns is on all of a request's lists together, and a repeated pattern counts each time. A pattern's length is in characters, not bytes.
-- Only `*` is special in a pattern. One that has a `?`, a `[` or a backslash matches nothing, since no name has those. A comma doesn't separate the items of a `check`.
-- A search's time starts once its items have been matched.
-- `seconds` or `size` may be given twice, and the last one counts.
+- A comma doesn't separate the items of a `check`.
+- After `count_limit finished N`, the combination that was held back has N + 1 members. So N is 0 if the count runs out among single components.
 - The names on a line are in ASCII order. Combinations of one size come in no promised order.
 - A search that reaches its `size` ends with `complete` if it already knows that there are no larger combinations. So `size_limit` doesn't mean that there are any.
 - A search's id belongs to its connection, and counts from 1. Canceling one that has ended is `error no_such_search`.
