@@ -525,12 +525,11 @@ test "the stream of a random model has just the plain account's combinations" {
 
 // ## Narrowed searches
 
-// Returns the combinations of a search that ends `complete`, in alphabetical order within each
-// size.
-fn finds(connection: Str, request: Str) -> List<Text> {
+// Checks how a search ends, and returns its combinations, in alphabetical order within each size.
+fn finds(connection: Str, request: Str, ending: Str = "complete") -> List<Text> {
   lines = send(connection, "search {request}").lines()
   id = lines[0].strip_prefix("started ") else panic("{request} got {lines[0]}")
-  expect lines.last() == "ended {id} complete"
+  expect lines.last() == "ended {id} {ending}"
 
   found = lines.filter_map(line => line.strip_prefix("found {id} ")).map(members => copy members)
   expect found.is_sorted_by(members => members.count(" "))
@@ -576,8 +575,8 @@ test "broken wins over except, which wins over only, and none of them outlasts i
   })
 }
 
-const search_usage =
-  "error usage search MODEL SERVICE [seconds N] [size N] [broken LIST] [only LIST] [except LIST]"
+const search_usage: Text = "error usage search MODEL SERVICE [seconds N] [size N] [count N] "
+  + "[broken LIST] [only LIST] [except LIST]"
 
 test "a search with a slip in any item is refused, and takes no id" {
   with_server(() => {
@@ -676,6 +675,73 @@ test "a search of a random model, with options in any order, finds the plain acc
         expect send("ann", "search {request}") == "error already_down"
       }
     }
+  })
+}
+
+// ## Searches with a count
+
+test "a search ends when it comes to one more combination than its count" {
+  with_server(() => {
+    expect upload("ann", "shop", shop) == "saved 9"
+    expect send("bo", "search shop writes count 1")
+      == "started 1\nfound 1 rack-1\nfinished 1 1\nended 1 count_limit finished 1"
+    expect send("bo", "cancel 1") == "error no_such_search"
+  })
+}
+
+test "a search with no more combinations than its count is complete" {
+  with_server(() => {
+    expect upload("ann", "shop", shop) == "saved 9"
+    for options in ["count 7", "count 1000000000", "count 1 count 7"] {
+      expect finds("ann", "shop writes {options}") == [
+        "rack-1", "db-1 db-2", "db-1 db-3", "db-1 rack-2", "db-2 db-3", "db-2 rack-2",
+        "feed-a feed-b",
+      ]
+    }
+
+    expect finds("ann", "shop writes except * count 1").is_empty()
+  })
+}
+
+test "a size isn't finished if its last combination is held back" {
+  with_server(() => {
+    expect upload("ann", "shop", shop) == "saved 9"
+    expect finds("ann", "shop writes count 6", "count_limit finished 1").size == 6
+    expect finds("ann", "shop writes count 2 broken rack-2", "count_limit finished 0").size == 2
+  })
+}
+
+test "a count goes with the other options, and only what they allow is counted" {
+  with_server(() => {
+    expect upload("ann", "shop", shop) == "saved 9"
+    expect finds("ann", "shop writes count 3 broken rack-2", "count_limit finished 1")
+      == ["db-1", "db-2", "rack-1"]
+    expect finds("ann", "shop writes count 4 broken rack-2")
+      == ["db-1", "db-2", "rack-1", "feed-a feed-b"]
+    expect finds("ann", "shop writes count 1 size 1", "size_limit finished 1") == ["rack-1"]
+    expect finds("ann", "shop writes size 2 count 1", "count_limit finished 1") == ["rack-1"]
+    expect finds("ann", "shop writes count 7 seconds 5 count 1", "count_limit finished 1")
+      == ["rack-1"]
+  })
+}
+
+test "a search with a bad count is refused, and takes no id" {
+  with_server(() => {
+    expect upload("ann", "shop", shop) == "saved 9"
+    for count in ["", "0", "-1", "two", "1.5", "1000000001", "0 count 1"] {
+      expect send("bo", "search shop writes count {count}") == search_usage
+    }
+
+    expect send("bo", "search shop writes count 1 broken rack-1") == "error already_down"
+    lines = send("bo", "search shop writes").lines()
+    expect lines[0] == "started 1" and lines.count(line => line.starts_with("found")) == 7
+  })
+}
+
+test "a piece may be named count" {
+  with_server(() => {
+    expect upload("ann", "tally", "component count") == "saved 1"
+    expect finds("ann", "tally count only count count 1") == ["count"]
   })
 }
 

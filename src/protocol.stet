@@ -12,7 +12,13 @@ pub type SearchId = Int
 pub data Target { model: Text, service: Text }
 
 pub type SizeLimit = Size where it >= 1
-pub data SearchLimits { time: Duration = 1m, max_size: SizeLimit? = none }
+pub type CountLimit = Size where 1 <= it <= 1_000_000_000
+
+pub data SearchLimits {
+  time: Duration = 1m,
+  max_size: SizeLimit? = none,
+  max_count: CountLimit? = none,
+}
 
 pub spec fn SearchLimits.allows(self, size: Int) -> Bool {
   if @max_size is some(limit) { size <= limit }
@@ -81,7 +87,7 @@ pub fn parse(line: Str) -> Request {
     ["search", model, service, ..] if parse_options(words[3..]) is some((limits, narrowing)) =>
       :search(Target { model, service }, limits, narrowing)
     ["search", ..] => fail Refusal.usage(
-      "search MODEL SERVICE [seconds N] [size N] [broken LIST] [only LIST] [except LIST]"
+      "search MODEL SERVICE [seconds N] [size N] [count N] [broken LIST] [only LIST] [except LIST]"
     )
     ["cancel", word] if word.to_int() is some(id) => :cancel(id)
     ["cancel", ..] => fail Refusal.usage("cancel SEARCH")
@@ -97,6 +103,7 @@ fn parse_options(words: [Str]) -> (SearchLimits, Narrowing)? {
       "seconds" if value.to_int() is some(count) and 1 <= count <= max_search_time.seconds() =>
         limits.time = Duration.from_seconds(count)
       "size" => limits.max_size = try SizeLimit.of(try value.to_int())
+      "count" => limits.max_count = try CountLimit.of(try value.to_int())
       "broken" if narrowing.broken.is_empty() => narrowing.broken = try parse_list(value)
       "only" if narrowing.only.is_empty() => narrowing.only = try parse_list(value)
       "except" if narrowing.except.is_empty() => narrowing.except = try parse_list(value)
@@ -167,7 +174,7 @@ proof fn ascii_may_be_sent(text: [u8]) {
 
 pub fn down_line(repairs: [Text]) -> Text { "down{repairs.map(name => " {name}").join("")}\n" }
 
-pub type Ending = complete | size_limit | timed_out | canceled | closing
+pub type Ending = complete | size_limit | count_limit | timed_out | canceled | closing
 
 pub fn found_line(id: SearchId, members: [Text]) -> Text { "found {id} {members.join(" ")}\n" }
 

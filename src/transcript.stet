@@ -1,5 +1,5 @@
 // All that one search has told its client. A line can only be added if it's true, so these claims
-// are rules 1 to 5, 11 and 12 of NOTES.md, wherever the search is cut off.
+// are rules 1 to 5 and 11 to 14 of NOTES.md, wherever the search is cut off.
 import ./model { lists_members, PieceId, size_of }
 import ./protocol { Ending, SearchId, SearchLimits }
 import ./question { Question }
@@ -12,11 +12,19 @@ pub type Transcript {
   pub readonly job: Job,
   pub readonly finished_size: Size = 0,
   pub readonly has_ended: Bool = false,
+  pub readonly count_left: Size?,  // how many more combinations may be sent, if there's a limit
   pub readonly lines: ProofOnly<List<Line>> = proof_only([]),
   texts: ProofOnly<List<Text>> = proof_only([]),
 }
   claim every at, line in @lines { line.may_follow(@lines[..at], @job) }
   claim @job.is_finished(@lines, @finished_size)
+
+  // No more combinations are sent than were asked for.
+  claim if @job.limits.max_count is some(limit) {
+    count_found(@lines) <= limit and @count_left == limit - count_found(@lines)
+  } else {
+    @count_left is none
+  }
 
   // Nothing comes after `ended`.
   claim every at, line in @lines {
@@ -34,7 +42,7 @@ pub fn Transcript.new(job: Job) -> Transcript {
     job.question.remaining.nothing_stops_nothing(job.question.service)
   }
 
-  Transcript { job }
+  Transcript { job, count_left: job.limits.max_count }
 }
 
 // Returns the text to send.
@@ -46,6 +54,7 @@ pub fn Transcript.add(edit self, line: Line) -> Text {
   claim @finished_size == if line is :finished(size) { size } else { old @finished_size }
 
   text = line.text(@job)
+  if line is :found(_) and @count_left is some(count) { @count_left = count - 1 }
   if line is :finished(size) { @finished_size = size }
   @has_ended = line is :ended(_, _)
   @lines = proof_only(@lines + [line])
@@ -65,8 +74,9 @@ pub fn Line.text(self, job: Job) -> Text {
 
 pub spec fn Line.may_follow(self, earlier: [Line], job: Job) -> Bool {
   match self {
-    // It's a new answer, no larger than was asked for, and all the smaller ones came before it.
+    // It's a new answer, within the size and the count, and all the smaller ones came before it.
     :found(members) => job.limits.allows(members.size)
+      and job.limits.max_count != count_found(earlier)
       and job.has_all_up_to(earlier, members.size - 1)
       and any combination: List<Bool> {
         lists_members(members, combination) and job.is_missing(earlier, combination)
@@ -75,9 +85,16 @@ pub spec fn Line.may_follow(self, earlier: [Line], job: Job) -> Bool {
       not job.is_missing(earlier, combination)
     }
     :ended(:size_limit, size) => job.is_finished(earlier, size) and job.limits.max_size == size
+    // Just that many were sent, and there's another of the next size, which was asked for too.
+    :ended(:count_limit, size) => job.is_finished(earlier, size)
+      and job.limits.max_count == count_found(earlier)
+      and job.limits.allows(size + 1)
+      and not job.has_all_up_to(earlier, size + 1)
     :ended(_, size) | :finished(size) => job.is_finished(earlier, size)
   }
 }
+
+spec fn count_found(lines: [Line]) -> Int { lines.count(line => line is :found(_)) }
 
 // Whether a combination answers the question, and none of the lines gives it.
 pub spec fn Job.is_missing(self, lines: [Line], combination: [Bool]) -> Bool {
@@ -94,6 +111,10 @@ spec fn Job.has_all_up_to(self, lines: [Line], size: Int) -> Bool {
 
 spec fn Job.is_finished(self, lines: [Line], size: Int) -> Bool {
   @has_all_up_to(lines, size) and @limits.allows(size)
+}
+
+pub spec fn Transcript.is_cut_by_count(self) -> Bool {
+  @lines.last() is some(:ended(:count_limit, _))
 }
 
 pub spec fn Transcript.text(self) -> [u8] { @texts.flat_map(text => text.bytes) }

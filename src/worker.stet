@@ -19,14 +19,17 @@ const output_per_turn = 16 << 10
 type Feed { search: Search, transcript: Transcript }
   claim @search.is_for(@transcript.job.question.remaining, @transcript.job.question.service)
 
-  // The search has yet to find just what the client has yet to be told.
-  claim every combination: List<Bool> {
+  // The search has yet to find just what the client has yet to be told, until it finds one more
+  // than its count.
+  claim @transcript.is_cut_by_count() or every combination: List<Bool> {
     @search.owes(combination) == @transcript.job.is_missing(@transcript.lines, combination)
   }
 
   // The client is told at once when a size is finished, or the search is over.
-  claim @transcript.finished_size == finished_size(@transcript.job.limits, @search)
-  claim @transcript.has_ended == (ending_of(@transcript.job.limits, @search) is not none)
+  claim if not @transcript.is_cut_by_count() {
+    @transcript.finished_size == finished_size(@transcript.job.limits, @search)
+      and @transcript.has_ended == (ending_of(@transcript.job.limits, @search) is not none)
+  }
 
 fn Feed.new(job: Job) -> Feed {
   claim identical(result.transcript, Transcript(job))
@@ -152,7 +155,14 @@ fn Feed.step(edit self, edit effort: Effort) -> Text {
 
   limits = @transcript.job.limits
   var lines = ""
-  if @search.step(edit effort) is some(members) { lines.add(@transcript.add(:found(members))) }
+  if @search.step(edit effort) is some(members) {
+    // One that's held back leaves its size unfinished for the client, whatever the search has done.
+    if @transcript.count_left == 0 {
+      return @transcript.add(:ended(:count_limit, @transcript.finished_size))
+    }
+
+    lines.add(@transcript.add(:found(members)))
+  }
 
   size = finished_size(limits, @search)
   if size > @transcript.finished_size { lines.add(@transcript.add(:finished(size))) }
