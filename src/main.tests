@@ -623,14 +623,19 @@ test "a piece may have the name of an option" {
   })
 }
 
-test "a question about three racks is answered, though the full search would never end" {
-  hosts = List.filled_by(300, i => "host-{i + 1}")
-  var pool = "service web needs 150 of {hosts.join(" ")}"
-  for rack in 1..=3 { pool.add("\ncomponent rack-{rack}") }
-  for i, host in hosts { pool.add("\ncomponent {host} needs rack-{i / 100 + 1}") }
+const hosts: List<Text> = List.filled_by(300, i => "host-{i + 1}")
 
+// Each of three racks holds a hundred hosts, and the service needs half of them all.
+fn pool() -> Text {
+  var source = "service web needs 150 of {hosts.join(" ")}"
+  for rack in 1..=3 { source.add("\ncomponent rack-{rack}") }
+  for i, host in hosts { source.add("\ncomponent {host} needs rack-{i / 100 + 1}") }
+  source
+}
+
+test "a question about three racks is answered, though the full search would never end" {
   with_server(() => {
-    expect upload("ann", "pool", pool) == "saved 304"
+    expect upload("ann", "pool", pool()) == "saved 304"
     expect finds("ann", "pool web only rack-* seconds 5")
       == ["rack-1 rack-2", "rack-1 rack-3", "rack-2 rack-3"]
     expect finds("ann", "pool web except host-* seconds 5 broken {hosts[..51].join(",")}")
@@ -742,6 +747,74 @@ test "a piece may be named count" {
   with_server(() => {
     expect upload("ann", "tally", "component count") == "saved 1"
     expect finds("ann", "tally count only count count 1") == ["count"]
+  })
+}
+
+test "a search that ends at its count tells of the sizes that it skipped, and gives up its place" {
+  with_server(() => {
+    expect upload("ann", "pool", pool()) == "saved 304"
+    for _ in 1..=9 {
+      expect finds("ann", "pool web count 3 seconds 10", "count_limit finished 51")
+        == ["rack-1 rack-2", "rack-1 rack-3", "rack-2 rack-3"]
+    }
+  })
+}
+
+// Returns the lines of one search, without its id.
+fn lines_of_search(id: Int, stream: Str) -> List<Text> {
+  stream.lines()
+    .map(line => line.words().list())
+    .filter(words => words.get(1) == "{id}")
+    .map(words => (words[..1] + words[2..]).join(" "))
+}
+
+// What a search should send with a count, given the lines that it sends without one.
+fn cut_at_count(count: Int, uncounted: [Text]) -> List<Text> {
+  var found = 0, finished = "finished 0"
+  for at, line in uncounted {
+    if line.starts_with("finished") { finished = line }
+    if line.starts_with("found") { found += 1 }
+    if found > count { return uncounted[..at] + ["ended count_limit {finished}"] }
+  }
+
+  uncounted
+}
+
+test "with any count, a search sends what it would without one, up to the combination too many" (
+  seed: u64,
+  is_narrowed: Bool,
+  has_size: Bool,
+) {
+  plain = Sketch(seed)
+  var options: List<Text> = if is_narrowed { plain.scope(seed +% 1).options() } else { [] }
+  if has_size { options.push("size {1 + seed % 3}") }
+
+  with_server(() => {
+    expect upload("ann", "random", plain.source()) == "saved {plain.parts.size}"
+    request = "search random {plain.service()} {options.join(" ")}"
+    uncounted = lines_of_search(1, send("ann", request))
+    for count in 1..=uncounted.count(line => line.starts_with("found")) + 1 {
+      expect lines_of_search(count, send("bo", "{request} count {count}"))
+        == cut_at_count(count, uncounted)
+    }
+  })
+}
+
+test "searches that run at once each have their own count" {
+  counts = [3, 7, 1, 6]
+  with_server(() => {
+    expect upload("ann", "shop", shop) == "saved 9"
+    uncounted = lines_of_search(1, send("ann", "search shop writes"))
+    requests =
+      counts.map(count => "search shop writes count {count}\n").join("") + "search shop writes"
+    streams = simulate(only: [], () => tasks.map(["bo", "cy"], name => send(name, requests)))
+    for stream in streams {
+      for at, count in counts {
+        expect lines_of_search(at + 1, stream) == cut_at_count(count, uncounted)
+      }
+
+      expect lines_of_search(counts.size + 1, stream) == uncounted
+    }
   })
 }
 

@@ -14,7 +14,7 @@ const padding: Text = "_".repeat(60)
 type Client {
   socket: net.Conn,
   service: Text,
-  options: Text,                   // what narrows each of its searches
+  options: Text,                   // what narrows or counts each of its searches
   combinations: List<List<Text>>,  // what the plain account gives for the uploaded model
   received: List<u8> = [],
   is_closed: Bool = false,
@@ -142,6 +142,27 @@ fn Client.expect_cut_search(edit self, reading: Reading, cut: Cut) {
 
   @read()
   expect @checked_ending(1) == cut.ending
+}
+
+test "a search that's cut off before its count ends as any other does" {
+  cut = each(Cut.all)
+  with_client(1, long_search, (edit client) => {
+    client.options = "count {client.combinations.size - 1}"
+    client.expect_cut_search(100_000, cut)
+  })
+}
+
+test "a count is kept over a search's many turns, and its waits for the client" {
+  (held_back, ending) = each((0, "complete"), (1, "count_limit"), (300, "count_limit"))
+  with_client(1, long_search, (edit client) => {
+    count = client.combinations.size - held_back
+    client.options = "count {count}"
+    client.search()
+    wait(1s)
+    client.read()
+    expect client.checked_ending(1) == ending
+    expect client.received.utf8_lossy().count("found 1 ") == count
+  })
 }
 
 type Millis = Int where 0 <= it <= 4_500
