@@ -128,6 +128,36 @@ def check_widest_model():
     assert ending == "ended 1 complete"
 
 
+def check_counts():
+    """A count cuts an endless search and the widest one, unless the time runs out first."""
+    client = Client()
+    for number, (model, count, ending) in enumerate([
+        ("endless", 10_000, "count_limit finished 50"),
+        ("wide", 500, "count_limit finished 0"),
+    ], start=1):
+        assert client.ask(f"search {model} s count {count}") == f"started {number}"
+        found, last = client.read_to_end()
+        assert (len(found), last) == (count, f"ended {number} {ending}"), (len(found), last)
+
+    assert client.ask("search endless s count 1000000000 seconds 1") == "started 3"
+    assert client.read_to_end()[1] == "ended 3 timed_out finished 50"
+
+
+def check_interruptions_after_count():
+    """A search has sent its count, and is many seconds from finding that there's another."""
+    client, copies = Client(), short_names(MAX_PIECES - 2)
+    client.upload("distant", [*group("pool", "any", copies), "component s needs pool"])
+    assert client.ask("search distant s count 1 seconds 1") == "started 1"
+    found, ending = client.read_to_end()
+    assert found == [["s"]] and ending.startswith("ended 1 timed_out finished "), ending
+
+    assert client.ask("search distant s count 1") == "started 2"
+    assert client.line() == "found 2 s"
+    assert client.ask("cancel 2") == "canceling 2"
+    found, ending = client.read_to_end()
+    assert found == [] and ending.startswith("ended 2 canceled finished "), ending
+
+
 def check_densest_model():
     """Each of thousands of repairs brings back thousands of pieces, which is the most work."""
     names = short_names(MAX_PIECES - 1)
@@ -381,6 +411,8 @@ run_server([
     check_half_close,
     check_questions_during_many_searches,
     check_widest_model,
+    check_counts,
+    check_interruptions_after_count,
     check_densest_model,
     check_narrowed_densest_model,
     check_longest_lists,
