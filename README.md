@@ -65,7 +65,7 @@ Each request gets one reply, in order. SERVICE may be any piece of the model.
 | `show MODEL` | `ok N`, and the model's N lines |
 | `delete MODEL` | `deleted` |
 | `check MODEL SERVICE [COMPONENT...]` | With those components broken, `up` or `down`. A COMPONENT may be a pattern. After `down` comes each component whose repair alone would bring the service back. |
-| `search MODEL SERVICE [seconds N] [size N] [broken LIST] [only LIST] [except LIST]` | `started ID`. It runs for 60 seconds unless you give a time, `size` is the largest combination to look for, and the lists narrow it. Options come in any order. |
+| `search MODEL SERVICE [seconds N] [size N] [count N] [broken LIST] [only LIST] [except LIST]` | `started ID`. It runs for 60 seconds unless you give a time, `size` is the largest combination to look for, `count` is the most combinations to send, and the lists narrow it. Options come in any order. |
 | `cancel ID` | `canceling ID` |
 
 A refusal is `error CODE`, sometimes with details. The codes are `usage`, `bad_model`, `no_such_model`, `no_such_piece`, `no_such_search`, `not_a_component`, `already_down`, `too_many_models`, `too_many_searches`, `interrupted`, `not_saved` and `maybe_saved`. When the server closes a connection in good order, it says `bye` and one of `unknown_command`, `too_long`, `idle`, `full` or `shutdown`.
@@ -79,8 +79,11 @@ A search's lines arrive between replies, so you can go on sending requests, and 
 | `finished ID N` | Every combination of N or fewer has been sent. N may skip sizes that have none. |
 | `ended ID complete` | Every combination of any size has been sent. |
 | `ended ID REASON finished N` | Every combination of N or fewer has been sent, and there may be larger ones that weren't. REASON is `canceled`, `timed_out`, `size_limit` or `closing`. |
+| `ended ID count_limit finished N` | Every combination of N or fewer has been sent, and a larger `count` would show more. |
 
 `ended` is always a search's last line. Searches end with their connection, even if you close only its sending side.
+
+`search shop writes count 20` sends just the first 20 combinations of the same search without `count`. A count is from 1 to 1,000,000,000. The search ends with `count_limit` when it comes to one more, which it doesn't send. Until then it goes on as usual, so it may send all 20 and still end `complete`, or run out of time while it looks for another.
 
 A model may have 10,000 pieces and 1 MiB of text, and the server holds 1,000 models. A connection may run 8 searches at once, each for up to an hour. A search of 200 replicated services on 100 shared hosts finds its 5,000 combinations in well under a second. But the problem is exponential, and many models will finish only their smaller sizes.
 
@@ -121,6 +124,7 @@ What's said here of searches and checks holds for every model, once it has been 
 - Each combination in a `found` line stops the service, and repairing any one of its members brings the service back. It lists each member once, however many pieces share it.
 - Smaller combinations come first, none comes twice, and none is larger than the `size` that you asked for.
 - A line that says `finished N` comes after every combination of N or fewer, wherever the search is cut off. One that says `complete` comes after them all, and nothing follows `ended`.
+- A search has no more `found` lines than your `count`. It ends with `count_limit finished N` only after just that many, and only if there's another combination that it hasn't sent, of N + 1 members and within your `size`.
 - In a narrowed search, all of that is true of the further failures. Each combination holds only components that may break and aren't broken yet, stops the service along with those that are, and has no member to spare.
 - Any further failures that are allowed, and would stop the service, include one of those combinations. So if a search ends `complete` with none, the service survives all of them at once.
 - Each step of a search ends, doesn't panic, and brings it nearer to being complete. That says nothing useful about how long it takes, and memory can still run out.
@@ -149,6 +153,7 @@ The proofs take Stet's libraries on trust, and assume that the functions which s
 - The rest of reading a request or a model's text, and of spelling out replies and lines. Random models are compared with a plain version. With up to 9 components it tries every outage, and with up to 40 it builds each piece's combinations from those of its needs.
 - Which names a pattern matches, the splitting of a LIST, and the limits on patterns. Every short pattern is compared with a plain matcher.
 - That a search is started with the question that was worked out for it, that a question about a few components ends quickly, and that other clients are answered while patterns are matched.
+- That a search is started with the `count` that you typed, and sends just the lines that it would without one, until it comes to a combination too many. Random models are searched with every count up to one more than they have combinations.
 - That a model with a control character or a misplaced `#` is refused with the right line number, whether it's uploaded now or was saved earlier.
 - That `show` makes its `ok N` reply from all of a model's lines, each with its line ending.
 - That the three stages, which run in different tasks, are joined up and keep moving. Long searches, narrowed or not, are cut at random points by cancels, time limits, bad lines and shutdowns, and one is canceled among several on a connection. Each of their lines is compared with the plain version.
