@@ -118,7 +118,7 @@ Every item is checked, even one that another option overrides.
 | Over 100 patterns in a `search` or a `check`, or one of over 64 characters | `error usage` |
 
 ## What's proved
-What's said here of searches and checks holds for every model, once it has been read.
+These hold for every model and request, as the server has read them. Reading them, and spelling out the answers, is only tested.
 
 **What a search says**
 - Each combination in a `found` line stops the service, and repairing any one of its members brings the service back. It lists each member once, however many pieces share it.
@@ -126,10 +126,10 @@ What's said here of searches and checks holds for every model, once it has been 
 - A line that says `finished N` comes after every combination of N or fewer, wherever the search is cut off. One that says `complete` comes after them all, and nothing follows `ended`.
 - A search has no more `found` lines than your `count`. It ends with `count_limit finished N` only after just that many, and only if there's another combination that it hasn't sent, of N + 1 members and within your `size`.
 - In a narrowed search, all of that is true of the further failures. Each combination holds only components that may break and aren't broken yet, stops the service along with those that are, and has no member to spare.
-- Any further failures that are allowed, and would stop the service, include one of those combinations. So if a search ends `complete` with none, the service survives all of them at once.
-- Each step of a search ends, doesn't panic, and brings it nearer to being complete. That says nothing useful about how long it takes, and memory can still run out.
+- Once a search has ended `complete`, any outage that it allows and that would stop the service includes a combination that it sent. So if it sent none, the service survives losing every component that may break, all at once. After any other ending, there may be more ways to stop it.
+- Each step of a search ends, doesn't panic, and brings it nearer to being complete. Nothing is proved about speed or memory, so even a small model's search may run out of time.
 
-**The way to the client,** a stage at a time
+**The way to the client,** in three stages. That they're joined up is only tested.
 - A worker hands over its search's lines in order, skipping and repeating none.
 - The connection queues all that it's handed until that search has ended, and nothing afterward. Ending one search leaves the others as they were.
 - What's taken from the queue is written whole, unless the write fails. After a failed write, no reply or line of a search is sent.
@@ -140,7 +140,7 @@ What's said here of searches and checks holds for every model, once it has been 
 
 **Items,** given which names a pattern matches, which is only tested
 - An item stands for the component that it names, or every component that it matches, and never for a service.
-- Once its model is read, a `check` or a search's question is refused just if its SERVICE is unknown, any item in any list stands for no component, or a search's `broken` alone stops the service.
+- A `check` or a `search` is refused if its SERVICE is unknown, or any item in any list stands for no component. So is a search whose `broken` alone stops the service. Nothing else that the names stand for causes a refusal.
 - What's broken in a search is just what `broken` stands for. What may break is just what `only` allows, less `except` and `broken`. Working that out ends, and doesn't panic.
 
 **Comments and listings**
@@ -152,8 +152,9 @@ The proofs take Stet's libraries on trust, and assume that the functions which s
 ## What's only tested
 - The rest of reading a request or a model's text, and of spelling out replies and lines. Random models are compared with a plain version. With up to 9 components it tries every outage, and with up to 40 it builds each piece's combinations from those of its needs.
 - Which names a pattern matches, the splitting of a LIST, and the limits on patterns. Every short pattern is compared with a plain matcher.
-- That a search is started with the question that was worked out for it, that a question about a few components ends quickly, and that other clients are answered while patterns are matched.
-- That a search is started with the `count` that you typed, and sends just the lines that it would without one, until it comes to a combination too many. Random models are searched with every count up to one more than they have combinations.
+- That a request uses the saved model that it names, and a search is started with the lists, `size` and `count` that you typed.
+- That a narrowed search of a few racks ends quickly, and that other clients are answered while patterns are matched.
+- That a search with a `count` sends just the lines that it would without one, until it comes to a combination too many. Random models are searched with every count up to one more than they have combinations.
 - That a model with a control character or a misplaced `#` is refused with the right line number, whether it's uploaded now or was saved earlier.
 - That `show` makes its `ok N` reply from all of a model's lines, each with its line ending.
 - That the three stages, which run in different tasks, are joined up and keep moving. Long searches, narrowed or not, are cut at random points by cancels, time limits, bad lines and shutdowns, and one is canceled among several on a connection. Each of their lines is compared with the plain version.
