@@ -220,3 +220,27 @@ test "a question about many racks doesn't try every outage of each site's few" {
 
   expect rack_counts_within(2_000, source) == Map.of_pairs([(2, 100)])
 }
+
+// Each of 40 services needs two of its three copies, and a copy needs its rack and the three
+// services before. So a great many paths lead to each rack.
+fn tiers(racks: Size, kind: Str) -> Text {
+  var source = "service s needs s39\n"
+  for rack in 0..racks { source.add("component rack-{rack}\n") }
+  for tier in 0..40 {
+    before = List.filled_by(min(tier, 3), back => "s{tier - back - 1}").join(" ")
+    source.add("service s{tier} needs 2 of {numbered("s{tier}-", 3)}\n")
+    for at in 0..3 {
+      source.add("{kind} s{tier}-{at} needs all of rack-{(3 * tier + at) % racks} {before}\n")
+    }
+  }
+
+  source
+}
+
+test "a search of three racks takes a few steps, even if it isn't narrowed" {
+  expect counts_within(30, tiers(3, "service")) == Map.of_pairs([(2, 3)])
+}
+
+test "a question about 15 racks takes fewer steps than they have outages" {
+  expect rack_counts_within(1 << 15, tiers(15, "component")) == Map.of_pairs([(2, 15)])
+}

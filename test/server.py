@@ -287,6 +287,90 @@ def check_racks_beside_endless_hosts():
     assert all(len(members) == len(set(members) & set(hosts)) == 151 for members in found)
 
 
+def tiers(racks, kind):
+    """Each service needs two of its copies, and a copy needs its rack and three services before."""
+    lines = [f"component rack-{rack}" for rack in range(racks)]
+    for tier in range(40):
+        before = [f"s{earlier}" for earlier in range(max(tier - 3, 0), tier)]
+        for at in range(3):
+            needs = " ".join([f"rack-{(3 * tier + at) % racks}", *before])
+            lines.append(f"{kind} s{tier}-{at} needs all of {needs}")
+        lines.append(f"service s{tier} needs 2 of s{tier}-0 s{tier}-1 s{tier}-2")
+    return lines
+
+
+def pairs_within_threes(prefix, numbers):
+    return [
+        [f"{prefix}-{a}", f"{prefix}-{b}"]
+        for a, b in itertools.combinations(numbers, 2)
+        if a // 3 == b // 3
+    ]
+
+
+def expect_search(client, request, combinations, endings=("complete",)):
+    """The search has ten seconds to send just these combinations. Returns them in its order."""
+    number = client.ask(f"search {request} seconds 10").removeprefix("started ")
+    found, ending = client.read_to_end()
+    assert ending.removeprefix(f"ended {number} ") in endings, (request, ending)
+    assert sorted(found) == sorted(sorted(members) for members in combinations), request
+    assert found == sorted(found, key=len), request
+    return found
+
+
+def check_tiers_on_three_racks():
+    client, pairs = Client(), pairs_within_threes("rack", range(3))
+    client.upload("m", tiers(3, "service"))
+    for request in ["m s39", "m s39 only *"]:
+        found = expect_search(client, request, pairs)
+        expect_search(client, f"{request} count 2", found[:2], ["count_limit finished 1"])
+
+    client.upload("m", tiers(3, "component"))
+    for tier in range(40):
+        pairs += pairs_within_threes(f"s{tier}", range(3))
+        pairs += [[f"s{tier}-{a}", f"rack-{b}"] for a, b in itertools.permutations(range(3), 2)]
+    assert len(pairs) == 363
+    for request in ["m s39 size 2", "m s39 size 2 only *"]:
+        found = expect_search(client, request, pairs, ["size_limit finished 2", "complete"])
+
+    number = client.ask("search m s39 seconds 10").removeprefix("started ")
+    assert [client.line(skipping="finished").split()[2:] for _ in pairs] == found
+    last = client.line().split()
+    assert last == ["ended", number, "complete"] or (last[0] == "finished" and int(last[2]) >= 2)
+    client.socket.close()
+
+
+def check_tiers_on_many_racks():
+    client, pairs = Client(), pairs_within_threes("rack", range(15))
+    client.upload("m", tiers(15, "service"))
+    expect_search(client, "m s39", pairs)
+
+    client.upload("m", tiers(15, "component"))
+    expect_search(client, "m s39 only rack-*", pairs)
+    expect_search(client, "m s39 only rack-* count 15", pairs)
+    expect_search(client, "m s39 except s* broken rack-0", [["rack-1"], ["rack-2"], *pairs[3:]])
+
+    for racks in [13, 16, 17]:
+        client.upload("m", tiers(racks, "component"))
+        expect_search(client, "m s39 only rack-*", [
+            [f"rack-{rack}", f"rack-{(rack + apart) % racks}"]
+            for rack in range(racks)
+            for apart in [1, 2]
+        ])
+
+
+def check_many_outages_with_few_answers():
+    """Neither search could end by trying every outage."""
+    client, hosts = Client(), pairs_within_threes("host", range(60))
+    racks = [["rack-1", "rack-2"], ["rack-1", "rack-3"], ["rack-2", "rack-3"]]
+    expect_search(client, "pool web count 3", racks, ["count_limit finished 51"])
+
+    lines = [f"service s needs all of {' '.join(f'shard-{shard}' for shard in range(20))}"]
+    for shard in range(20):
+        lines += group(f"shard-{shard}", 2, [f"host-{3 * shard + at}" for at in range(3)])
+    client.upload("shards", lines)
+    expect_search(client, "shards s", hosts)
+
+
 def check_longest_comment():
     """It's shown whole, and a mistake is found in the very last character of an upload."""
     client, head = Client(), "component s #"
@@ -419,6 +503,9 @@ run_server([
     check_questions_during_matching,
     check_three_racks,
     check_racks_beside_endless_hosts,
+    check_many_outages_with_few_answers,
+    check_tiers_on_three_racks,
+    check_tiers_on_many_racks,
     check_longest_comment,
     check_most_models,
 ])
