@@ -244,3 +244,38 @@ test "a search of three racks takes a few steps, even if it isn't narrowed" {
 test "a question about 15 racks takes fewer steps than they have outages" {
   expect rack_counts_within(1 << 15, tiers(15, "component")) == Map.of_pairs([(2, 15)])
 }
+
+// Takes a search through each size that has few outages to try, and expects it to need only a few
+// steps for each outage, beyond the first few thousand.
+fn expect_quick_sizes(take search: Search, components: Int) {
+  var outages = 1, of_size = 1
+  for size in 1..=components {
+    of_size = of_size * (components - size + 1) / size
+    outages += of_size
+    if outages > 5_000 { return }
+
+    for _ in 0..2_000 + 3 * outages {
+      if search.is_complete or search.finished_size >= size { break }
+      _ = search.unmeasured_step()
+    }
+
+    expect search.is_complete or search.finished_size >= size
+  }
+
+  expect search.is_complete
+}
+
+test "however it's worded, a search takes a few steps for each outage that it could try" (
+  seed: u64,
+) {
+  set_time_limit(120s)
+  for offset in 0..3 {
+    plain = Sketch.tiered(seed *% 3 +% u64(offset))
+    racks = plain.components().filter(part => plain.parts[part].needs.is_empty())
+    for scope in [Scope {}, Scope { only: racks }, plain.scope(seed +% 1)] {
+      if plain.is_stopped_by(scope.broken) { continue }
+      components = plain.components().count(part => scope.may_break(part))
+      expect_quick_sizes(start_narrowed(plain, scope), components)
+    }
+  }
+}

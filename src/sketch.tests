@@ -19,6 +19,29 @@ fn Sketch.large(seed: u64) -> Sketch {
   plain
 }
 
+// Returns a model with many paths to each of 2 to 17 racks. Each tier has a few copies, which need
+// a rack and the tiers before. In some models the copies can break too.
+pub fn Sketch.tiered(seed: u64) -> Sketch {
+  var rng = random.new(seed), tiers = List<Int>()
+  racks = 2 + rng.below(16)
+  width = 3 + rng.below(2)
+  reach = 1 + rng.below(4)
+  can_break = rng.below(3) == 0
+  var parts = List.filled(racks, Part { can_break: true, amount: :all, needs: [] })
+  for tier in 0..10 + rng.below(30) {
+    copies = List.filled_by(width, at => Int(parts.size + at))
+    for at in 0..width {
+      rack = if rng.below(20) == 0 { rng.below(racks) } else { (width * tier + at) % racks }
+      parts.push(Part { can_break, amount: :all, needs: tiers.last_items(reach) + [Int(rack)] })
+    }
+
+    tiers.push(parts.size)
+    parts.push(Part { can_break: false, amount: :at_least(2), needs: copies })
+  }
+
+  Sketch { parts }
+}
+
 fn draw(seed: u64, least: Int, spread: Int, max_components: Int) -> Sketch {
   var rng = random.new(seed), parts = List<Part>()
   for _ in 0..=least + rng.below(spread) {
@@ -122,7 +145,7 @@ pub fn Sketch.combinations(self) -> List<List<Text>> {
 // A list that's empty isn't given.
 pub data Scope { broken: List<Int> = [], only: List<Int> = [], except: List<Int> = [] }
 
-fn Sketch.components(self) -> List<Int> {
+pub fn Sketch.components(self) -> List<Int> {
   List.filled_by(@parts.size, i => Int(i)).filter(i => @parts[i].can_break)
 }
 

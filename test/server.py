@@ -1,5 +1,6 @@
 #!/usr/bin/env python3
 """Checks the built server for what a simulation can't show: real sockets, time and size."""
+import collections
 import itertools
 import os
 import random
@@ -371,6 +372,70 @@ def check_many_outages_with_few_answers():
     expect_search(client, "shards s", hosts)
 
 
+def drawn_tiers(draw, racks):
+    """Returns pieces as (name, required, needs), each after its needs. Many paths lead to a rack."""
+    pieces, services, width = [], [], draw.randint(3, 5)
+    for tier in range((200 - len(racks)) // (width + 1)):
+        copies = [f"copy-{tier}-{at}" for at in range(width)]
+        for at, name in enumerate(copies):
+            needs = [racks[(width * tier + at) % len(racks)], *services[-4:]]
+            pieces.append((name, len(needs), needs))
+        services.append(f"tier-{tier}")
+        pieces.append((services[-1], width // 2 + 1, copies))
+    return pieces
+
+
+def drawn_mesh(draw, racks):
+    """The same with no regular shape, so there are more and larger combinations."""
+    pieces, names = [], [f"piece-{at}" for at in range(200 - len(racks))]
+    for at, name in enumerate(names):
+        recent = names[max(at - 12, 0):at]
+        needs = draw.sample(recent, min(len(recent), draw.randint(3, 4)))
+        pieces.append((name, 3, needs + draw.sample(racks, 5 - len(needs))))
+    return pieces
+
+
+def minimal_outages(pieces, outages):
+    """Tries the outages on the last piece, all at once. Each is one bit of a large number."""
+    down = collections.defaultdict(int)
+    for bit, outage in enumerate(outages):
+        for member in outage:
+            down[member] |= 1 << bit
+    for name, required, needs in pieces:
+        lost = [-1] + [0] * (len(needs) - required + 1)  # where at least so many needs are down
+        for need in needs:
+            lost[1:] = [enough | fewer & down[need] for fewer, enough in zip(lost, lost[1:])]
+        down[name] |= lost[-1]
+
+    stops = {outage for bit, outage in enumerate(outages) if down[pieces[-1][0]] >> bit & 1}
+    return [each for each in stops if not any(each - {member} in stops for member in each)]
+
+
+def check_drawn_models_with_few_outages():
+    """Each search is about as large as one can be that has to take at most ten seconds."""
+    client, draw = Client(), random.Random(0)
+    largest = [(15, 15), (16, 8), (22, 5), (31, 4), (62, 3), (190, 2)]
+    for (component_count, size), shape in itertools.product(largest, [drawn_tiers, drawn_mesh]):
+        racks = [f"rack-{rack}" for rack in range(draw.randint(12, 15))]
+        pieces = shape(draw, racks)
+        components = racks + draw.sample([name for name, *_ in pieces], component_count - len(racks))
+        client.upload("m", [f"component {rack}" for rack in racks] + [
+            f"{'component' if name in components else 'service'} {name} "
+            f"needs {required} of {' '.join(needs)}"
+            for name, required, needs in pieces
+        ])
+        outages = [
+            frozenset(members)
+            for count in range(size + 1)
+            for members in itertools.combinations(components, count)
+        ]
+        assert len(outages) <= 40_000 and sum(len(needs) for *_, needs in pieces) <= 1_000
+
+        request = f"m {pieces[-1][0]} size {size} {draw.choice(['', 'only *'])}"
+        endings = ["complete"] + [f"size_limit finished {size}"] * (size < component_count)
+        expect_search(client, request, minimal_outages(pieces, outages), endings)
+
+
 def check_longest_comment():
     """It's shown whole, and a mistake is found in the very last character of an upload."""
     client, head = Client(), "component s #"
@@ -506,6 +571,7 @@ run_server([
     check_many_outages_with_few_answers,
     check_tiers_on_three_racks,
     check_tiers_on_many_racks,
+    check_drawn_models_with_few_outages,
     check_longest_comment,
     check_most_models,
 ])
