@@ -8,13 +8,9 @@ import ./survey { Survey }
 // Every outage of this many components can be tried in a few thousand steps.
 const few_components = 12
 
-// Splitting on causes suits a model with many components. But if there are only a few, it meets the
-// same outages again under each piece that they take down, which can take exponentially long.
-pub type Tactic = causes | components_if_few
-
 // Settles which needs take a piece down before it looks inside any of them. That keeps unrelated
 // ways to fail in separate branches, even if they share components.
-pub fn open_fact(branch: Branch, survey: Survey, estimate: Estimate, tactic: Tactic) -> Fact {
+pub fn open_fact(branch: Branch, survey: Survey, estimate: Estimate) -> Fact {
   proved require survey.is_of(branch), estimate.is_of(branch, survey)
   proved require estimate.could_stop(branch, survey, branch.service)
   claim never panics
@@ -27,7 +23,9 @@ pub fn open_fact(branch: Branch, survey: Survey, estimate: Estimate, tactic: Tac
     survey.causes_matter(branch, id)
   }
 
-  if tactic is :components_if_few and has_few_components(branch, survey) {
+  // Splitting on causes suits a model with many components. But if there are only a few, it meets
+  // the same outages again under each piece that they take down, which can take exponentially long.
+  if has_few_components(branch, survey) {
     return :breaks(cheapest_component(branch, survey, estimate, branch.service))
   }
 

@@ -2,7 +2,6 @@
 import cores
 import shared_state
 import ./catalog
-import ./choice { Tactic }
 import ./effort { Effort }
 import ./model { Model, PieceId }
 import ./model_text
@@ -128,8 +127,7 @@ fn pose_question(model: Frozen<Model>, service_name: Str, narrowing: Narrowing) 
     may_break.push(piece.is_component and is_listed and not except[id] and not outage.broken[id])
   }
 
-  tactic: Tactic = if narrowing == Narrowing {} { :causes } else { :components_if_few }
-  Question(outage, service, may_break, tactic)
+  Question(outage, service, may_break)
 }
 
 pub fn cancel(id: SearchId) -> Text {

@@ -2,13 +2,11 @@
 // service? It's answered by searching a smaller model, of just what's still up and may break.
 part proofs/question
 
-import ./choice { Tactic }
 import ./model { count_down, is_within, Model, Piece, PieceId, size_of }
 import ./outage { Outage }
 
 pub type Question {
   pub readonly service: PieceId,
-  pub readonly tactic: Tactic,
 
   // Each piece has the same id and name here as in the whole model.
   pub readonly remaining: Frozen<Model>,
@@ -25,12 +23,7 @@ pub type Question {
     @remaining.is_minimal(combination, @service) == @is_answer(combination)
   }
 
-pub fn Question.new(
-  outage: Outage,
-  service: PieceId,
-  may_break: [Bool],
-  tactic: Tactic,
-) -> Question {
+pub fn Question.new(outage: Outage, service: PieceId, may_break: [Bool]) -> Question {
   require service < may_break.size == outage.down.size and not outage.down[service]
   require every id, piece in outage.model.pieces {
     if may_break[id] { piece.is_component }
@@ -47,13 +40,7 @@ pub fn Question.new(
     minimal_is_answer(remaining, outage, may_break, service, combination)
   }
 
-  Question {
-    service,
-    tactic,
-    remaining,
-    outage: proof_only(outage),
-    may_break: proof_only(may_break),
-  }
+  Question { service, remaining, outage: proof_only(outage), may_break: proof_only(may_break) }
 }
 
 fn remaining_model(outage: Outage, may_break: [Bool]) -> Frozen<Model> {

@@ -6,7 +6,7 @@
 part proofs/search
 
 import ./branch { are_chances_right, Assumption, Branch, Fact }
-import ./choice { Tactic }
+import ./choice
 import ./effort { Effort }
 import ./estimate { Estimate }
 import ./model { is_within, lists_members, max_pieces, Model, PieceId, size_of }
@@ -18,7 +18,6 @@ const size_bound = 2 * max_pieces
 
 pub type Search {
   branch: Branch,
-  tactic: Tactic,
 
   // Every combination of up to this size has been found. The current pass is for the next size.
   pub readonly finished_size: Size = 0,
@@ -60,7 +59,7 @@ spec fn Verdict.accounts_for(self, combination: [Bool], branch: Branch, size: In
   }
 }
 
-pub fn Search.new(model: Frozen<Model>, service: PieceId, tactic: Tactic = :causes) -> Search {
+pub fn Search.new(model: Frozen<Model>, service: PieceId) -> Search {
   require service < model.pieces.size
   claim never panics
   claim terminates
@@ -73,7 +72,7 @@ pub fn Search.new(model: Frozen<Model>, service: PieceId, tactic: Tactic = :caus
     model.nothing_stops_nothing(service)
   }
 
-  Search { branch: Branch(model, service), tactic }
+  Search { branch: Branch(model, service) }
 }
 
 // Examines one branch, and returns the members of the combination that it found there, if any. It
@@ -110,7 +109,7 @@ pub fn Search.step(edit self, edit effort: Effort) -> List<PieceId>? {
   // Every step gets somewhere, so a search that isn't interrupted becomes complete.
   claim 0 <= @steps_left() < (old self).steps_left()
 
-  match examine(edit @branch, @finished_size + 1, @tactic, edit effort) {
+  match examine(edit @branch, @finished_size + 1, edit effort) {
     :split(fact) => @split_branch(fact)
     :nothing_new => @leave_branch()
     :put_off(least_size) => {
@@ -187,7 +186,7 @@ fn backtrack(edit branch: Branch) -> Bool {
   }
 }
 
-fn examine(edit branch: Branch, size: Size, tactic: Tactic, edit effort: Effort) -> Verdict {
+fn examine(edit branch: Branch, size: Size, edit effort: Effort) -> Verdict {
   proved require size_of(branch.best.broken) <= size
   claim never panics
   claim terminates
@@ -228,6 +227,6 @@ fn examine(edit branch: Branch, size: Size, tactic: Tactic, edit effort: Effort)
   if least_size > size {
     :put_off(least_size)
   } else {
-    :split(choice.open_fact(branch, survey, estimate, tactic))
+    :split(choice.open_fact(branch, survey, estimate))
   }
 }

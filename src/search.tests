@@ -54,9 +54,8 @@ fn start_narrowed(plain: Sketch, scope: Scope) -> Search {
   service = model.find(plain.service()) else panic("the service is missing")
   parts = model.pieces.map(piece => piece.name[1..].to_int() else panic("not a part's name"))
   outage = Outage.of(model, parts.map(part => scope.broken.has(part)))
-  tactic: Tactic = if scope == Scope {} { :causes } else { :components_if_few }
   may_break = parts.map(part => plain.parts[part].can_break and scope.may_break(part))
-  Search(Question(outage, service, may_break, tactic).remaining, service, tactic)
+  Search(Question(outage, service, may_break).remaining, service)
 }
 
 fn expect_plain_answers(plain: Sketch, expected: [List<Text>], scope: Scope = Scope {}) {
@@ -126,8 +125,8 @@ fn rack_counts_within(max_steps: Size, source: Str) -> Map<Int, Int>? {
   model = Frozen.of(model_text.parse(source))
   service = model.find("s") else panic("s is missing")
   racks = model.pieces.map(piece => piece.name.starts_with("rack"))
-  question = Question(Outage(model), service, racks, :components_if_few)
-  count_by_size(max_steps, Search(question.remaining, service, question.tactic))
+  question = Question(Outage(model), service, racks)
+  count_by_size(max_steps, Search(question.remaining, service))
 }
 
 fn count_by_size(max_steps: Size, take search: Search) -> Map<Int, Int>? {

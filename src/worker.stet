@@ -34,7 +34,7 @@ type Feed { search: Search, transcript: Transcript }
 fn Feed.new(job: Job) -> Feed {
   claim identical(result.transcript, Transcript(job))
 
-  search = Search(job.question.remaining, job.question.service, job.question.tactic)
+  search = Search(job.question.remaining, job.question.service)
   Feed { search, transcript: Transcript(job) }
 }
 
