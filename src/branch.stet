@@ -9,7 +9,7 @@ import ./outage { Outage, restores_any }
 // that it takes a piece down.
 pub type Fact = breaks(PieceId) | stops(PieceId)
 
-fn Fact.piece(self) -> PieceId {
+pub fn Fact.piece(self) -> PieceId {
   match self {
     :breaks(id) | :stops(id) => id
   }
@@ -17,7 +17,7 @@ fn Fact.piece(self) -> PieceId {
 
 pub data Assumption { fact: Fact, holds: Bool }
 
-fn Assumption.is_met_by(self, outage: Outage) -> Bool {
+pub fn Assumption.is_met_by(self, outage: Outage) -> Bool {
   match @fact {
     :breaks(id) => outage.broken[id] == @holds
     :stops(id) => outage.down[id] == @holds

@@ -2,7 +2,7 @@
 // only decides how long a search takes.
 import ./branch { Branch, Fact }
 import ./estimate { Estimate }
-import ./model { PieceId }
+import ./model { count_down_grows, PieceId }
 import ./survey { Survey }
 
 // Every outage of this many components can be tried in a few thousand steps.
@@ -61,12 +61,7 @@ pub fn open_fact(branch: Branch, survey: Survey, estimate: Estimate) -> Fact {
 fn has_few_components(branch: Branch, survey: Survey) -> Bool {
   proved require survey.is_of(branch)
 
-  var count = branch.assumptions.size
-  for id, users in survey.users {
-    if users > 0 and branch.worst.broken[id] and not branch.best.down[id] { count += 1 }
-  }
-
-  count <= few_components
+  branch.assumptions.size + survey.component_count(branch) <= few_components
 }
 
 // Returns the causes of a piece that aren't down yet, but could be.
@@ -121,4 +116,30 @@ fn is_shared(survey: Survey, component: PieceId, pieces: [PieceId]) -> Bool {
   }
 
   pieces.count(id => is_affected[id]) > 1
+}
+
+// Returns a component that could still help to stop the service. A sweep has no survey to go by.
+pub fn open_component(branch: Branch) -> PieceId {
+  proved require branch.worst.down[branch.service] and not branch.best.down[branch.service]
+  claim never panics
+  claim terminates
+  claim branch.is_open(:breaks(result))
+
+  model = branch.best.model
+  proof model.effect_is_settled(branch.best.broken)
+  proof model.effect_is_settled(branch.worst.broken)
+
+  var id = branch.service
+  while not branch.worst.broken[id] {
+    invariant id < model.pieces.size and branch.worst.down[id] and not branch.best.down[id]
+    decreases id
+
+    needs = model.pieces[id].needs
+    id = needs.first_where(need => branch.worst.down[need] and not branch.best.down[need]) else {
+      proof count_down_grows(needs, branch.worst.down, branch.best.down)
+      panic("a piece that can't break is in doubt only if one of its needs is")
+    }
+  }
+
+  id
 }

@@ -58,9 +58,20 @@ fn start_narrowed(plain: Sketch, scope: Scope) -> Search {
   Search(Question(outage, service, may_break).remaining, service)
 }
 
-fn expect_plain_answers(plain: Sketch, expected: [List<Text>], scope: Scope = Scope {}) {
-  var search = start_narrowed(plain, scope), found = List<List<Text>>()
+// Few of these searches are long enough for a sweep, so one can be forced every so many steps.
+fn expect_plain_answers(
+  plain: Sketch,
+  expected: [List<Text>],
+  scope: Scope = Scope {},
+  sweep_every: Int? = none,
+) {
+  var search = start_narrowed(plain, scope), found = List<List<Text>>(), steps = 0
   while not search.is_complete {
+    if sweep_every is some(period) and steps % period == 0 and search.sweeping_from is none {
+      search.start_sweep()
+    }
+
+    steps += 1
     size_before = search.finished_size
     if search.unmeasured_step() is some(members) { found.push(search.names(members)) }
 
@@ -277,4 +288,32 @@ test "however it's worded, a search takes a few steps for each outage that it co
       expect_quick_sizes(start_narrowed(plain, scope), components)
     }
   }
+}
+
+// ## Sweeps
+
+test count_outages {
+  3, 2         => 7
+  3, 9         => 8
+  15, 15       => 32_768
+  199, 2       => 19_901
+  10_000, 5000 => none
+}
+
+test "wherever a pass starts over as a sweep, no combination is missed or repeated" (seed: u64) {
+  for offset in 0..5 {
+    plain = Sketch(seed *% 5 +% u64(offset))
+    for scope in [Scope {}, plain.scope(seed +% 1)] {
+      expected = plain.further_combinations(scope) else continue
+      for period in 1..=20 {
+        expect_plain_answers(plain, expected, scope, sweep_every: period)
+      }
+    }
+  }
+}
+
+test "components that the service doesn't need don't put off a sweep" {
+  var source = tiers(15, "service")
+  for i in 0..100 { source.add("component unrelated{i}\n") }
+  expect counts_within(1 << 15, source) == Map.of_pairs([(2, 15)])
 }

@@ -76,6 +76,18 @@ pub fn Survey.new(branch: Branch) -> Survey {
   Survey { chances, causes, users, frontier }
 }
 
+// Returns how many components matter, and could still break.
+pub fn Survey.component_count(self, branch: Branch) -> Size {
+  proved require @is_of(branch)
+
+  var count = 0
+  for id, users in @users {
+    if users > 0 and branch.worst.broken[id] and not branch.best.down[id] { count += 1 }
+  }
+
+  count
+}
+
 // If enough needs are certain to go down, the others don't matter. If too few can, none of them do.
 fn causes_of(piece: Piece, chances: [Chance]) -> List<PieceId> {
   claim are_causes(result, piece, chances) and result.size <= piece.needs.size

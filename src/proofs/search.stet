@@ -8,6 +8,12 @@ spec fn Search.is_ahead(self, combination: [Bool]) -> Bool {
   @branch.has(combination) or comes_after(@branch, combination)
 }
 
+// The pass had gone past this combination before it started over.
+spec fn Search.came_before_sweep(self, combination: [Bool]) -> Bool {
+  @sweeping_from is some(assumptions)
+    and is_in_first_half(@branch.best.model, assumptions, combination)
+}
+
 // The next pass won't skip this combination's size.
 spec fn Search.is_put_off(self, combination: [Bool]) -> Bool {
   @next_size is some(size) and size <= size_of(combination)
@@ -29,6 +35,12 @@ spec fn is_in_second_half(model: Model, assumptions: [Assumption], combination: 
   }
 }
 
+// The combination is neither in the branch that these assumptions make, nor in one after it.
+spec fn is_in_first_half(model: Model, assumptions: [Assumption], combination: [Bool]) -> Bool {
+  (any assumption in assumptions { not assumption.is_true_of(model, combination) })
+    and not is_in_second_half(model, assumptions, combination)
+}
+
 proof fn splitting_keeps_ahead(whole: Branch, half: Branch, assumption: Assumption) {
   require half.is_same_search(whole), half.assumptions == whole.assumptions + [assumption]
   claim every combination: List<Bool> {
@@ -44,14 +56,16 @@ proof fn splitting_keeps_ahead(whole: Branch, half: Branch, assumption: Assumpti
 }
 
 // ## Why a search ends
-// No fact is assumed twice, so a pass's tree is finite, and each pass is for a larger size.
+// No fact is assumed twice, so a pass's tree is finite, a pass starts over at most once, and each
+// pass is for a larger size.
 
 // A bound on the steps that a search has still to take. It's far too large to say how long they
 // are.
 pub spec fn Search.steps_left(self) -> Int {
   if @is_complete { return 0 }
   later_passes = size_bound - (@finished_size + 1)
-  branches_left(@branch) + later_passes * tree_size(@branch.fact_count())
+  walk = tree_size(@branch.fact_count())
+  branches_left(@branch) + (if @sweeping_from is none { walk } else { 0 }) + later_passes * 2 * walk
 }
 
 spec fn tree_size(height: Int) -> Int {
