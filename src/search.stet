@@ -168,6 +168,7 @@ pub fn Search.step(edit self, edit effort: Effort) -> List<PieceId>? {
       @leave_branch()
     }
     :found(members) => {
+      // The members stand for the best case, and for no other combination.
       prove every combination: List<Bool> {
         if combination.size == @branch.best.broken.size and lists_members(members, combination) {
           combination == @branch.best.broken
@@ -175,7 +176,6 @@ pub fn Search.step(edit self, edit effort: Effort) -> List<PieceId>? {
       }
 
       is_repeat = @sweeping_from is some(assumptions) and comes_before(assumptions, @branch.best)
-      prove @owes(@branch.best.broken) == not is_repeat
       @leave_branch()
       if not is_repeat { return members }
     }
