@@ -18,6 +18,8 @@ None.
 12. When a narrowed search says that it finished a size, I've been sent every such combination of that size and below, smallest first and once each.
 13. A search never sends me more combinations than my `count`.
 14. A search ends with `count_limit` only if it has sent just that many, and there's another that it would have sent.
+15. A search of a small model that has few outages to try ends quickly, however I word it. README.md gives the numbers.
+16. A quicker search misses no combination, and claims no size that it hasn't finished.
 
 For a narrowed search, rules 1, 2 and 5 are read as 11 and 12 put them.
 
@@ -39,6 +41,9 @@ The owner has decided these:
 - A search's time starts once its items have been matched.
 - `seconds`, `size` or `count` may be given twice. Each has to be valid, and the last one counts.
 - `count N` gives the first N combinations of the same search without it. Having sent them, a search goes on until it comes to another, or ends as it would have.
+- One combination of thousands of members may take minutes.
+- A large quorum may keep a search from completing, even if it changes no answer.
+- A `#` after a space always begins a comment.
 
 These are as built:
 - A component that's named or matched twice counts once.

@@ -85,9 +85,24 @@ A search's lines arrive between replies, so you can go on sending requests, and 
 
 `search shop writes count 20` sends just the first 20 combinations of the same search without `count`. A count is from 1 to 1,000,000,000. The search ends with `count_limit` when it comes to one more, which it doesn't send. Until then it goes on as usual, so it may send all 20 and still end `complete`, or run out of time while it looks for another.
 
-A model may have 10,000 pieces and 1 MiB of text, and the server holds 1,000 models. A connection may run 8 searches at once, each for up to an hour. A search of 200 replicated services on 100 shared hosts finds its 5,000 combinations in well under a second. But the problem is exponential, and many models will finish only their smaller sizes.
+A model may have 10,000 pieces and 1 MiB of text, and the server holds 1,000 models. A connection may run 8 searches at once, each for up to an hour.
 
 Memory isn't rationed. A full catalog, of 1,000 models of 1 MiB, takes a little over 1 GB of memory and as much disk, and clients and their searches need more. If memory runs short, requests end in a reset of their connection.
+
+### How long a search takes
+Take any model of up to 200 pieces, with up to 1,000 needs in all. **If there are at most 40,000 ways to choose N or fewer of the components that may break, a search gets through size N within 10 seconds,** narrowed or not.
+
+| Components that may break | Within 10 seconds, it |
+|-|-|
+| up to 15 | completes |
+| up to 22 | finishes size 5 |
+| up to 31 | finishes size 4 |
+| up to 62 | finishes size 3 |
+| up to 200 | finishes size 2 |
+
+That's on an otherwise idle server, for a client that keeps reading, unless the search's own options end it first. Components that the service doesn't depend on needn't be counted. Nothing changes suddenly past those limits: the longest that a search can take grows with the number of ways, which one more component at most doubles, and with the size of the model.
+
+Many searches are far quicker. One of 200 replicated services on 100 shared hosts finds its 5,000 combinations in well under a second. But the problem is exponential, and many models will finish only their smaller sizes. A large quorum may keep a search from completing, even if it changes no answer, and one combination of thousands of members may take minutes.
 
 ## Narrowing a search
     search shop writes broken rack-2         With rack-2 out, what else would stop writes?
@@ -153,6 +168,7 @@ The proofs take Stet's libraries on trust, and assume that the functions which s
 - The rest of reading a request or a model's text, and of spelling out replies and lines. Random models are compared with a plain version. With up to 9 components it tries every outage, and with up to 40 it builds each piece's combinations from those of its needs.
 - Which names a pattern matches, the splitting of a LIST, and the limits on patterns. Every short pattern is compared with a plain matcher.
 - That a request uses the saved model that it names, and a search is started with the lists, `size` and `count` that you typed.
+- How long a search takes. Drawn models with up to 40,000 ways to choose are timed on the built server, and smaller ones have their steps counted, narrowed and not.
 - That a narrowed search of a few racks ends quickly, and that other clients are answered while patterns are matched.
 - That a search with a `count` sends just the lines that it would without one, until it comes to a combination too many. Random models are searched with every count up to one more than they have combinations.
 - That a model with a control character or a misplaced `#` is refused with the right line number, whether it's uploaded now or was saved earlier.
@@ -168,5 +184,5 @@ A model's reader has to add each piece under a new name, after those that it nee
 ## The code
 - **model** says what a model means, **model_text** reads one, and **outage** works out what's down.
 - **selection** finds the components that names and patterns stand for. A **question** cuts its model down to what's still up and may break, and a search runs on what remains.
-- **search** walks a tree of assumptions, once for each size. In each **branch**, a **survey** finds what still matters, an **estimate** bounds the size, and **choice** picks what to assume next. Their lemmas are in src/proofs.
+- **search** walks a tree of assumptions, once for each size. In each **branch**, a **survey** finds what still matters, an **estimate** bounds the size, and **choice** picks what to assume next. A pass that's taking about as long as trying every outage would starts over as a sweep, which does just that. Their lemmas are in src/proofs.
 - **talk** serves a connection, with **protocol**, **commands** and the saved **catalog**. A **session** holds its searches, and **worker** runs them on helper threads, in turns that are measured in **effort**. Each has a **transcript**, which makes its lines and says when one is true.
