@@ -44,6 +44,9 @@ The owner has decided these:
 - One combination of thousands of members may take minutes.
 - A large quorum may keep a search from completing, even if it changes no answer.
 - A `#` after a space always begins a comment.
+- A slow reader's replies may wait behind several hundred KB of its own searches' lines. Rule 6 allows that.
+- Web requests are kept out, even though that drops a first request which looks like one.
+- The server has to be stopped before its data is moved. Rule 7 assumes that.
 
 These are as built:
 - A component that's named or matched twice counts once.

@@ -5,7 +5,9 @@ A TCP server that streams the smallest combinations of broken components that wo
     stet build
     tmp/main --port 7000 --data data
 
-It listens on 127.0.0.1, has no sign-in, and keeps its models in the `--data` folder. The protocol is lines of words, so `nc` will do as a client, and so will bash:
+It listens on 127.0.0.1, has no sign-in, and keeps its models in the `--data` folder. Stop the server before you move or replace that folder, or a model that it says it saved may go only to the old one.
+
+The protocol is lines of words, so `nc` will do as a client, and so will bash:
 
 ```bash
 exec 3<>/dev/tcp/127.0.0.1/7000
@@ -70,6 +72,8 @@ Each request gets one reply, in order. SERVICE may be any piece of the model.
 
 A refusal is `error CODE`, sometimes with details. The codes are `usage`, `bad_model`, `no_such_model`, `no_such_piece`, `no_such_search`, `not_a_component`, `already_down`, `too_many_models`, `too_many_searches`, `interrupted`, `not_saved` and `maybe_saved`. When the server closes a connection in good order, it says `bye` and one of `unknown_command`, `too_long`, `idle`, `full` or `shutdown`.
 
+So that a web page can't send it requests, the server drops a connection whose first line looks like a web request, with no reply and no `bye`. `check edge HTTP/2` looks like one. Send a blank line before it to avoid that. Later lines aren't affected.
+
 ## Searches
 A search's lines arrive between replies, so you can go on sending requests, and start more searches.
 
@@ -85,9 +89,13 @@ A search's lines arrive between replies, so you can go on sending requests, and 
 
 `search shop writes count 20` sends just the first 20 combinations of the same search without `count`. A count is from 1 to 1,000,000,000. The search ends with `count_limit` when it comes to one more, which it doesn't send. Until then it goes on as usual, so it may send all 20 and still end `complete`, or run out of time while it looks for another.
 
+If you read slowly, a reply may wait behind several hundred KB of combinations, even the reply to a `cancel`. At 10 ms a line, that can be ten seconds, or minutes if the lines are short. A `check` on a second connection doesn't wait for them. To cut a flood short, give the search a `count`, or close the connection.
+
 A model may have 10,000 pieces and 1 MiB of text, and the server holds 1,000 models. A connection may run 8 searches at once, each for up to an hour.
 
-Memory isn't rationed. A full catalog, of 1,000 models of 1 MiB, takes a little over 1 GB of memory and as much disk, and clients and their searches need more. If memory runs short, requests end in a reset of their connection.
+Memory isn't rationed. A full catalog, of 1,000 models of 1 MiB, takes a little over 1 GB of memory, and clients and their searches need more. If memory runs short, requests end in a reset of their connection.
+
+Allow 13 GB of disk for a full catalog, or twelve times the size of your models, since old copies stay on disk for a time. Filling the catalog has taken 2.4 GB at the peak, and replacing its models up to 5.8 GB.
 
 ### How long a search takes
 Take any model of up to 200 pieces, with up to 1,000 needs in all. **If there are at most 40,000 ways to choose N or fewer of the components that may break, a search gets through size N within 10 seconds,** narrowed or not.
@@ -142,7 +150,7 @@ These hold for every model and request, as the server has read them. Reading the
 - A search has no more `found` lines than your `count`. It ends with `count_limit finished N` only after just that many, and only if there's another combination that it hasn't sent, of N + 1 members and within your `size`.
 - In a narrowed search, all of that is true of the further failures. Each combination holds only components that may break and aren't broken yet, stops the service along with those that are, and has no member to spare.
 - Once a search has ended `complete`, any outage that it allows and that would stop the service includes a combination that it sent. So if it sent none, the service survives losing every component that may break, all at once. After any other ending, there may be more ways to stop it.
-- Each step of a search ends, doesn't panic, and brings it nearer to being complete. Nothing is proved about speed or memory, so even a small model's search may run out of time.
+- Each step of a search ends, doesn't panic, and brings it nearer to being complete. Nothing is proved about speed or memory, so the ten seconds above are only tested.
 
 **The way to the client,** in three stages. That they're joined up is only tested.
 - A worker hands over its search's lines in order, skipping and repeating none.
@@ -175,7 +183,7 @@ The proofs take Stet's libraries on trust, and assume that the functions which s
 - That `show` makes its `ok N` reply from all of a model's lines, each with its line ending.
 - That the three stages, which run in different tasks, are joined up and keep moving. Long searches, narrowed or not, are cut at random points by cancels, time limits, bad lines and shutdowns, and one is canceled among several on a connection. Each of their lines is compared with the plain version.
 - That an interrupted search gets its `ended` line, with the right reason, even if a shutdown interrupts a request.
-- The time limits, and what happens to a client that's idle, stops reading, or finds the server full.
+- The time limits, and what happens to a client that's idle, stops reading, begins like a web request, or finds the server full.
 - Which error a refusal gives, and that each request gets just one reply.
 - That questions are answered during searches, that costly searches don't starve a small one, that a search keeps its version of a model, and that a confirmed upload or delete survives a crash.
 

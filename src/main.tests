@@ -53,6 +53,19 @@ test "a line that isn't a command closes the connection, and the lines after it 
   })
 }
 
+test "a first line that looks like a web request is dropped, unless a blank line comes before it" {
+  with_server(() => {
+    expect upload("ann", "edge", "component HTTP/2") == "saved 1"
+    for (name, request) in [("bo", "check edge HTTP/2"), ("web", "POST / HTTP/1.1\ndelete edge")] {
+      reply = write_bytes(name, "{request}\n", 1s)
+      expect reply.bytes().is_empty() and reply.is_closed()
+    }
+
+    expect send("cy", "\ncheck edge HTTP/2") == "up"
+    expect send("ann", "check edge HTTP/2") == "up"
+  })
+}
+
 test "a shutdown doesn't wait for an idle client" {
   with_server(() => {
     expect send("ann", "models") == "ok 0"
@@ -949,6 +962,18 @@ test "questions are answered during a search, which keeps its model though that'
     expect stream.contains("\ndown s\nfound 1 ")
     expect stream.ends_with("\nended 1 complete")
     expect_layers_up_to(layer_count, stream)
+  })
+}
+
+test "a flood that isn't being read holds up no other connection, and can still be canceled" {
+  with_server(() => {
+    expect upload("ann", "pool", pool()) == "saved 304"
+    expect write_bytes("ann", "search pool web\n", 0s).bytes().is_empty()
+    wait(2s)
+    expect write_bytes("bo", "check pool web rack-1\n", 1s).bytes() == "up\n"
+
+    lines = send("ann", "cancel 1").lines()
+    expect lines.has("canceling 1") and lines.last() == "ended 1 canceled finished 51"
   })
 }
 
