@@ -259,7 +259,7 @@ test "a question about 15 racks takes fewer steps than they have outages" {
 // steps for each outage, beyond the first few thousand.
 fn expect_quick_sizes(take search: Search, components: Int) {
   var outages = 1, of_size = 1
-  for size in 1..=components {
+  for size in 1..=max(components, 1) {
     of_size = of_size * (components - size + 1) / size
     outages += of_size
     if outages > 5_000 { return }
@@ -273,6 +273,11 @@ fn expect_quick_sizes(take search: Search, components: Int) {
   }
 
   expect search.is_complete
+}
+
+test "a search in which nothing may break is quick too" {
+  plain = Sketch.tiered(0)
+  expect_quick_sizes(start_narrowed(plain, Scope { except: plain.components() }), 0)
 }
 
 test "however it's worded, a search takes a few steps for each outage that it could try" (
