@@ -1,5 +1,5 @@
 // All that one search has told its client. A line can only be added if it's true, so these claims
-// are rules 1 to 5 and 11 to 14 of NOTES.md, wherever the search is cut off.
+// are the rules under "What a search says" in NOTES.md, wherever the search is cut off.
 import ./model { lists_members, PieceId, size_of }
 import ./protocol { Ending, SearchId, SearchLimits }
 import ./question { Question }
