@@ -10,7 +10,7 @@ import ./sketch { Sketch }
 with scenarios
 
 // Three copies of a database, two of which share a rack. Both racks are on the same two feeds.
-const shop = """
+const readme_shop = """
   component feed-a
   component feed-b
   component rack-1 needs any of feed-a feed-b
@@ -18,9 +18,10 @@ const shop = """
   component db-1 needs rack-1
   component db-2 needs rack-1
   component db-3 needs rack-2
-  service reads needs any of db-1 db-2 db-3
   service writes needs 2 of db-1 db-2 db-3
   """
+
+const shop: Text = "{readme_shop}\nservice reads needs any of db-1 db-2 db-3"
 
 fn with_server(scenario: fn()) {
   scenarios.run(main, settings: ["--port", "8090", "--data", "data"], scenario)
@@ -50,6 +51,17 @@ test "a line that isn't a command closes the connection, and the lines after it 
     reply = write_bytes("stranger", "HELO\nmodels\n", 1s)
     expect reply.bytes() == "bye unknown_command\n"
     expect reply.is_closed()
+  })
+}
+
+test "a request in the wrong form is refused with the right one, and the connection carries on" {
+  with_server(() => {
+    expect upload("ann", "shop", readme_shop) == "saved 8"
+    expect send("ann", "models shop") == "error usage models"
+    expect send("ann", "delete") == "error usage delete MODEL"
+    expect send("ann", "cancel one") == "error usage cancel SEARCH"
+    expect send("ann", "cancel 0") == "error no_such_search"
+    expect send("ann", "check shop writes") == "up"
   })
 }
 
@@ -130,6 +142,32 @@ test "a model that's refused, too large or cut off doesn't replace the saved one
     comment = "# {"x".repeat(600_000)}\n"
     expect upload("cy", "shop", "{comment}{comment}component c") == "bye too_long"
     expect send("ann", "show shop") == "ok 1\ncomponent a"
+  })
+}
+
+test "a model that's refused is told just what's wrong with it" {
+  with_server(() => {
+    for (source, reason) in [
+      ("# nothing", "it has no pieces"),
+      ("component a needs a", "these need each other in a cycle: a"),
+      ("component a\ncomponent a", "line 2: a is already defined"),
+      ("component a\nservice s needs any of a a", "line 2: a is listed twice"),
+      (
+        "component a\nservice s needs 2 of a",
+        "line 2: expected all, any, or a count from 1 to the number of needs",
+      ),
+    ] {
+      expect upload("ann", "m", source) == "error bad_model {reason}"
+    }
+  })
+}
+
+test "an upload's last line may have spaces and tabs around its `end`, but no comment" {
+  with_server(() => {
+    expect send("ann", "upload e\ncomponent a\n  end\t") == "saved 1"
+    reply = send("ann", "upload e\ncomponent b\nend # done\nend")
+    expect reply.lines().size == 1 and reply.starts_with("error bad_model line 2: expected")
+    expect send("ann", "show e") == "ok 1\ncomponent a"
   })
 }
 
@@ -421,6 +459,14 @@ test "a check refuses a name that it can't use, and doesn't answer without it" {
   })
 }
 
+test "a comma doesn't separate the items of a check" {
+  with_server(() => {
+    expect upload("ann", "shop", readme_shop) == "saved 8"
+    expect send("ann", "check shop writes db-1,db-2") == "error no_such_piece db-1,db-2"
+    expect send("ann", "check shop writes db-1 db-2") == "down db-1 db-2"
+  })
+}
+
 test "a check takes patterns among its components, and its reply names components" {
   with_server(() => {
     expect upload("ann", "shop", shop) == "saved 9"
@@ -502,6 +548,16 @@ test "a search stops at the size that was asked for" {
     expect send("ann", "search shop reads size 1")
       == "started 2\nfinished 2 1\nended 2 size_limit finished 1"
     expect send("ann", "search shop deletes") == "error no_such_piece deletes"
+  })
+}
+
+test "a size or a time may be given twice, and then the last counts, but each has to be valid" {
+  with_server(() => {
+    expect upload("ann", "shop", readme_shop) == "saved 8"
+    expect finds("ann", "shop writes size 2 seconds 1 size 1 seconds 5", "size_limit finished 1")
+      == ["rack-1"]
+    expect send("ann", "search shop writes size 0 size 1") == search_usage
+    expect send("ann", "search shop writes seconds 3601 seconds 5") == search_usage
   })
 }
 

@@ -340,6 +340,29 @@ def check_tiers_on_three_racks():
     client.socket.close()
 
 
+def check_counts_of_tiers():
+    """A count gives the first of the search's pairs, in the same order."""
+    uploader = Client()
+    uploader.upload("m", tiers(3, "component"))
+
+    def lines_of(request):
+        client = Client()
+        client.send(request)
+        lines = [client.line()]
+        while not lines[-1].startswith("ended"):
+            lines.append(client.line())
+        return lines
+
+    uncounted = lines_of("search m s39 size 2")
+    pairs = [line for line in uncounted if line.startswith("found")]
+    assert len(pairs) == 363 and all(len(line.split()[2:]) == 2 for line in pairs)
+    for count in [100, 362]:
+        lines = lines_of(f"search m s39 size 2 count {count}")
+        assert [line for line in lines if line.startswith("found")] == pairs[:count]
+        assert lines[-1] == "ended 1 count_limit finished 1"
+    assert lines_of("search m s39 size 2 count 363") == uncounted
+
+
 def check_tiers_on_many_racks():
     client, pairs = Client(), pairs_within_threes("rack", range(15))
     client.upload("m", tiers(15, "service"))
@@ -349,6 +372,11 @@ def check_tiers_on_many_racks():
     expect_search(client, "m s39 only rack-*", pairs)
     expect_search(client, "m s39 only rack-* count 15", pairs)
     expect_search(client, "m s39 except s* broken rack-0", [["rack-1"], ["rack-2"], *pairs[3:]])
+    expect_search(
+        client,
+        "m s39 broken rack-0,rack-3 only rack-* except rack-1,rack-4",
+        [["rack-2"], ["rack-5"], *pairs_within_threes("rack", range(6, 15))],
+    )
 
     for racks in [13, 16, 17]:
         client.upload("m", tiers(racks, "component"))
@@ -570,6 +598,7 @@ run_server([
     check_racks_beside_endless_hosts,
     check_many_outages_with_few_answers,
     check_tiers_on_three_racks,
+    check_counts_of_tiers,
     check_tiers_on_many_racks,
     check_drawn_models_with_few_outages,
     check_longest_comment,
