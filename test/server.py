@@ -1,6 +1,7 @@
 #!/usr/bin/env python3
 """Checks the built server for what a simulation can't show: real sockets, time and size."""
 import collections
+import contextlib
 import itertools
 import os
 import random
@@ -8,6 +9,8 @@ import resource
 import socket
 import string
 import subprocess
+import sys
+import tempfile
 import time
 from concurrent.futures import ThreadPoolExecutor
 
@@ -19,6 +22,36 @@ MAX_MODELS = 1_000
 MAX_PATTERNS = 100
 FEW_FILES = 128  # The server takes only as many clients as its file descriptors allow.
 TWO_CORES = {"STET_CORES": "2"}  # Searches then share one thread, on any machine.
+
+
+@contextlib.contextmanager
+def server(data=None, settings={}, max_files=None):
+    """Runs a server, which has to stop cleanly. It has no models, unless it's given a folder."""
+    def limit_files():
+        if max_files:
+            resource.setrlimit(resource.RLIMIT_NOFILE, (max_files, max_files))
+
+    with tempfile.TemporaryDirectory(dir=".") as empty, subprocess.Popen(
+        [os.environ["PROGRAM"], "--port", str(PORT), "--data", data or empty],
+        stdout=subprocess.PIPE,
+        preexec_fn=limit_files,
+        env=os.environ | settings,
+    ) as process:
+        try:
+            assert process.stdout.readline().startswith(b"listening")
+            yield
+            process.terminate()
+            assert process.wait(10) == 0
+        finally:
+            process.kill()
+
+
+def run_checks(definitions):
+    """Runs the checks that the command line names, or else all of a script's `check_` functions."""
+    for name in sys.argv[1:] or [name for name in definitions if name.startswith("check_")]:
+        start = time.monotonic()
+        definitions[name]()
+        print(f"{name}: {time.monotonic() - start:.1f} s", flush=True)
 
 
 class Client:
@@ -65,7 +98,11 @@ def group(name, amount, members):
 # Any 51 of these hosts stop the service, so a search never runs out of combinations.
 ENDLESS = group("s", 50, short_names(100))
 
+# The service needs every one of as many components as fit.
+WIDE = group("s", "all", short_names(MAX_PIECES - 1))
 
+
+@server()
 def check_time_limit():
     client = Client()
     client.upload("endless", ENDLESS)
@@ -77,7 +114,10 @@ def check_time_limit():
     assert {len(members) for members in found} == {51}
 
 
+@server()
 def check_half_close():
+    Client().upload("endless", ENDLESS)
+
     # After the longer pause, the server is waiting to write.
     for pause in [0, 2]:
         client = Client()
@@ -113,25 +153,31 @@ def slowest_answer_during_searches(_):
     return slowest
 
 
+@server()
 def check_questions_during_many_searches():
+    Client().upload("endless", ENDLESS)
     with ThreadPoolExecutor(8) as pool:
         slowest = max(pool.map(slowest_answer_during_searches, range(8)))
     print(f"the slowest answer took {slowest * 1000:.0f} ms")
     assert slowest < 2
 
 
+@server()
 def check_widest_model():
-    client, components = Client(), short_names(MAX_PIECES - 1)
-    client.upload("wide", group("s", "all", components))
+    client = Client()
+    client.upload("wide", WIDE)
     assert client.ask("search wide s") == "started 1"
     found, ending = client.read_to_end()
-    assert sorted(found) == [[name] for name in components]
+    assert sorted(found) == [[name] for name in short_names(MAX_PIECES - 1)]
     assert ending == "ended 1 complete"
 
 
+@server()
 def check_counts():
     """A count cuts an endless search and the widest one, unless the time runs out first."""
     client = Client()
+    client.upload("endless", ENDLESS)
+    client.upload("wide", WIDE)
     for number, (model, count, ending) in enumerate([
         ("endless", 10_000, "count_limit finished 50"),
         ("wide", 500, "count_limit finished 0"),
@@ -144,6 +190,7 @@ def check_counts():
     assert client.read_to_end()[1] == "ended 3 timed_out finished 50"
 
 
+@server()
 def check_interruptions_after_count():
     """A search has sent its count, and is many seconds from finding that there's another."""
     client, copies = Client(), short_names(MAX_PIECES - 2)
@@ -159,33 +206,42 @@ def check_interruptions_after_count():
     assert found == [] and ending.startswith("ended 2 canceled finished "), ending
 
 
-def check_densest_model():
-    """Each of thousands of repairs brings back thousands of pieces, which is the most work."""
+def densest():
+    """Returns a model's lines, its service, and the copies that all have to break to stop it."""
     names = short_names(MAX_PIECES - 1)
     copies, chain = names[:5000], ["base", *names[5000:]]
     lines = group("base", "any", copies)
     for at in range(1, len(chain)):
         lines.append(f"service {chain[at]} needs all of {' '.join(chain[max(at - 41, 0):at])}")
     assert 0.98 * MAX_UPLOAD_BYTES < sum(len(line) + 1 for line in lines) <= MAX_UPLOAD_BYTES
+    return lines, chain[-1], copies
+
+
+@server()
+def check_densest_model():
+    """Each of thousands of repairs brings back thousands of pieces, which is the most work."""
+    client, (lines, service, copies) = Client(), densest()
+    client.upload("endless", ENDLESS)
 
     # The upload is written whole, while the lines of a search pile up unread.
-    client = Client()
     assert client.ask("search endless s") == "started 1"
     assert client.line() == "finished 1 50"
     client.upload("dense", lines)
     assert client.ask("cancel 1") == "canceling 1"
     assert client.read_to_end()[1] == "ended 1 canceled finished 50"
 
-    assert client.ask(f"check dense {chain[-1]} {' '.join(copies)}") == f"down {' '.join(copies)}"
-    assert client.ask(f"search dense {chain[-1]} seconds 1") == "started 2"
+    assert client.ask(f"check dense {service} {' '.join(copies)}") == f"down {' '.join(copies)}"
+    assert client.ask(f"search dense {service} seconds 1") == "started 2"
     found, ending = client.read_to_end()
     assert found == [] and int(ending.removeprefix("ended 2 timed_out finished ")) < len(copies)
 
 
+@server()
 def check_narrowed_densest_model():
     """A client runs all the searches that it may, and each has its own remains of the model."""
-    client, names = Client(), short_names(MAX_PIECES - 1)
-    search, copies = f"search dense {names[-1]}", names[:5000]
+    client, (lines, service, copies) = Client(), densest()
+    client.upload("dense", lines)
+    search = f"search dense {service}"
     assert client.ask(f"{search} broken {','.join(copies)}") == "error already_down"
     assert client.ask(f"{search} broken {','.join(copies[3:])} seconds 10") == "started 1"
     assert client.read_to_end() == ([copies[:3]], "ended 1 complete")
@@ -199,6 +255,7 @@ def check_narrowed_densest_model():
         assert client.read_to_end()[1].startswith(f"ended {number} canceled ")
 
 
+@server()
 def check_longest_lists():
     """A request is filled with names, and a slip is found in the very last one."""
     client = Client()
@@ -211,6 +268,7 @@ def check_longest_lists():
     assert client.read_to_end() == ([["b"]], "ended 1 complete")
 
 
+@server()
 def check_questions_during_matching():
     """The most patterns, with the most stars, are tried on the most names of the longest size."""
     names = [name.rjust(64, "a") for name in short_names(MAX_PIECES)]
@@ -239,6 +297,7 @@ def check_questions_during_matching():
     assert min(slowest_answer_as_share_of_matching() for _ in range(5)) < 0.25
 
 
+@server()
 def check_three_racks():
     """As many hosts as fit are each on two of the racks, and the service needs them all."""
     client, hosts = Client(), short_names(MAX_PIECES - 4)
@@ -256,13 +315,19 @@ def check_three_racks():
     assert ending == "ended 1 complete"
 
 
+# Each of three racks holds a hundred hosts, and the service needs half of them all.
+POOL_HOSTS = [f"host-{number}" for number in range(1, 301)]
+POOL = [
+    *[f"component rack-{rack}" for rack in [1, 2, 3]],
+    *[f"component {host} needs rack-{at // 100 + 1}" for at, host in enumerate(POOL_HOSTS)],
+    f"service web needs 150 of {' '.join(POOL_HOSTS)}",
+]
+
+
+@server()
 def check_racks_beside_endless_hosts():
-    client, hosts = Client(), [f"host-{number}" for number in range(1, 301)]
-    client.upload("pool", [
-        *[f"component rack-{rack}" for rack in [1, 2, 3]],
-        *[f"component {host} needs rack-{at // 100 + 1}" for at, host in enumerate(hosts)],
-        f"service web needs 150 of {' '.join(hosts)}",
-    ])
+    client = Client()
+    client.upload("pool", POOL)
     assert client.ask("search pool web except rack-*") == "started 1"
     lines = []
 
@@ -285,7 +350,7 @@ def check_racks_beside_endless_hosts():
         "started 2",
     ]
     found = [line.split()[2:] for line in lines if line.startswith("found 1 ")]
-    assert all(len(members) == len(set(members) & set(hosts)) == 151 for members in found)
+    assert all(len(members) == len(set(members) & set(POOL_HOSTS)) == 151 for members in found)
 
 
 def tiers(racks, kind):
@@ -318,6 +383,7 @@ def expect_search(client, request, combinations, endings=("complete",)):
     return found
 
 
+@server()
 def check_tiers_on_three_racks():
     client, pairs = Client(), pairs_within_threes("rack", range(3))
     client.upload("m", tiers(3, "service"))
@@ -340,6 +406,7 @@ def check_tiers_on_three_racks():
     client.socket.close()
 
 
+@server()
 def check_counts_of_tiers():
     """A count gives the first of the search's pairs, in the same order."""
     uploader = Client()
@@ -363,6 +430,7 @@ def check_counts_of_tiers():
     assert lines_of("search m s39 size 2 count 363") == uncounted
 
 
+@server()
 def check_tiers_on_many_racks():
     client, pairs = Client(), pairs_within_threes("rack", range(15))
     client.upload("m", tiers(15, "service"))
@@ -387,17 +455,19 @@ def check_tiers_on_many_racks():
         ])
 
 
+@server()
 def check_many_outages_with_few_answers():
     """Neither search could end by trying every outage."""
-    client, hosts = Client(), pairs_within_threes("host", range(60))
-    racks = [["rack-1", "rack-2"], ["rack-1", "rack-3"], ["rack-2", "rack-3"]]
-    expect_search(client, "pool web count 3", racks, ["count_limit finished 51"])
+    client = Client()
+    client.upload("pool", POOL)
+    rack_pairs = [["rack-1", "rack-2"], ["rack-1", "rack-3"], ["rack-2", "rack-3"]]
+    expect_search(client, "pool web count 3", rack_pairs, ["count_limit finished 51"])
 
     lines = [f"service s needs all of {' '.join(f'shard-{shard}' for shard in range(20))}"]
     for shard in range(20):
         lines += group(f"shard-{shard}", 2, [f"host-{3 * shard + at}" for at in range(3)])
     client.upload("shards", lines)
-    expect_search(client, "shards s", hosts)
+    expect_search(client, "shards s", pairs_within_threes("host", range(60)))
 
 
 def drawn_tiers(draw, racks):
@@ -439,6 +509,7 @@ def minimal_outages(pieces, outages):
     return [each for each in stops if not any(each - {member} in stops for member in each)]
 
 
+@server()
 def check_drawn_models_with_few_outages():
     """Each search is about as large as one can be that has to take at most ten seconds."""
     client, draw = Client(), random.Random(0)
@@ -464,6 +535,7 @@ def check_drawn_models_with_few_outages():
         expect_search(client, request, minimal_outages(pieces, outages), endings)
 
 
+@server()
 def check_longest_comment():
     """It's shown whole, and a mistake is found in the very last character of an upload."""
     client, head = Client(), "component s #"
@@ -481,17 +553,28 @@ def check_longest_comment():
 
 
 def check_most_models():
-    count = int(Client().ask("models").split()[1])
-    client = Client()
-    for number in range(count, MAX_MODELS):
-        client.upload(f"model-{number}", ["component s"])
-    assert client.ask("upload extra\ncomponent s\nend") == "error too_many_models"
-    client.upload("wide", ["component s"])
+    """A full catalog takes no new name, and is all there after a restart with few files."""
+    with tempfile.TemporaryDirectory(dir=".") as data:
+        with server(data):
+            client, (lines, service, _) = Client(), densest()
+            client.upload("dense", lines)
+            for number in range(1, MAX_MODELS):
+                client.upload(f"model-{number}", ["component s"])
+            assert client.ask("upload extra\ncomponent s\nend") == "error too_many_models"
+            client.upload("model-1", ["component replaced"])
+
+        with server(data, max_files=FEW_FILES):
+            client = Client()
+            assert client.ask(f"check dense {service}") == "up"
+            assert client.ask("check model-1 replaced") == "up"
+            assert client.ask("models") == f"ok {MAX_MODELS}"
 
 
+@server(max_files=FEW_FILES)
 def check_full_server():
     """A newcomer is turned away, those who are connected carry on, and a place can be used again."""
     searcher = Client()
+    searcher.upload("endless", ENDLESS)
     assert searcher.ask("search endless s") == "started 1"
     others = []
     while (reply := (newcomer := Client()).ask("check endless s")) == "up":
@@ -527,6 +610,7 @@ def expect_small_searches_beside(lines):
     hog.reader.read()
 
 
+@server(settings=TWO_CORES)
 def check_search_beside_costly_repairs():
     """Once the first pool is down, each step tries 500 repairs that bring back 1,000 pieces."""
     names = short_names(1000)
@@ -538,6 +622,7 @@ def check_search_beside_costly_repairs():
     ])
 
 
+@server(settings=TWO_CORES)
 def check_search_beside_drawn_models():
     """The service has a standby pool, and layers of a drawn shape on top of another pool."""
     for seed in range(6):
@@ -559,49 +644,4 @@ def check_search_beside_drawn_models():
         ])
 
 
-def allow_few_files():
-    resource.setrlimit(resource.RLIMIT_NOFILE, (FEW_FILES, FEW_FILES))
-
-
-def run_server(checks, before_start=None, settings={}):
-    command = [os.environ["PROGRAM"], "--port", str(PORT), "--data", "data"]
-    with subprocess.Popen(
-        command, stdout=subprocess.PIPE, preexec_fn=before_start, env=os.environ | settings
-    ) as server:
-        try:
-            assert server.stdout.readline().startswith(b"listening")
-            for check in checks:
-                start = time.monotonic()
-                check()
-                print(f"{check.__name__}: {time.monotonic() - start:.1f} s", flush=True)
-            server.terminate()
-            assert server.wait(10) == 0
-        finally:
-            server.kill()
-
-
-run_server(
-    [check_search_beside_costly_repairs, check_search_beside_drawn_models], settings=TWO_CORES
-)
-run_server([
-    check_time_limit,
-    check_half_close,
-    check_questions_during_many_searches,
-    check_widest_model,
-    check_counts,
-    check_interruptions_after_count,
-    check_densest_model,
-    check_narrowed_densest_model,
-    check_longest_lists,
-    check_questions_during_matching,
-    check_three_racks,
-    check_racks_beside_endless_hosts,
-    check_many_outages_with_few_answers,
-    check_tiers_on_three_racks,
-    check_counts_of_tiers,
-    check_tiers_on_many_racks,
-    check_drawn_models_with_few_outages,
-    check_longest_comment,
-    check_most_models,
-])
-run_server([check_full_server], before_start=allow_few_files)  # It has the last one's models.
+run_checks(globals())
