@@ -58,6 +58,7 @@ class Client:
     def __init__(self):
         self.socket = socket.create_connection(("127.0.0.1", PORT), timeout=120)
         self.reader = self.socket.makefile("r", encoding="utf-8")
+        self.search_count = 0
 
     def send(self, request):
         self.socket.sendall(f"{request}\n".encode())
@@ -76,12 +77,35 @@ class Client:
         reply = self.ask("\n".join([f"upload {name}", *lines, "end"]))
         assert reply == f"saved {len(lines)}", reply
 
-    def read_to_end(self):
-        """Returns the combinations that arrive until a search ends, and its last line."""
+    def start_search(self, request):
+        """Returns the search's id."""
+        self.search_count += 1
+        reply = self.ask(f"search {request}")
+        assert reply == f"started {self.search_count}", reply
+        return self.search_count
+
+    def read_to_end(self, search):
+        """Returns the combinations that arrive until a search ends, and how it ends."""
         found = []
         while (line := self.line(skipping="finished")).startswith("found"):
             found.append(line.split()[2:])
-        return found, line
+        assert line.startswith(f"ended {search} "), line
+        return found, line.removeprefix(f"ended {search} ")
+
+    def search(self, request):
+        return self.read_to_end(self.start_search(request))
+
+    def cancel(self, search):
+        assert self.ask(f"cancel {search}") == f"canceling {search}"
+        return self.read_to_end(search)
+
+    def expect_search(self, request, combinations, endings=("complete",), seconds=10):
+        """The search has so long to send just these combinations. Returns them in its order."""
+        found, ending = self.search(f"{request} seconds {seconds}")
+        assert ending in endings, (request, ending)
+        assert sorted(found) == sorted(sorted(members) for members in combinations), request
+        assert found == sorted(found, key=len), request
+        return found
 
 
 def short_names(count):
@@ -107,10 +131,9 @@ def check_time_limit():
     client = Client()
     client.upload("endless", ENDLESS)
     start = time.monotonic()
-    assert client.ask("search endless s seconds 1") == "started 1"
-    found, ending = client.read_to_end()
+    found, ending = client.search("endless s seconds 1")
     assert 1 <= time.monotonic() - start < 5
-    assert ending == "ended 1 timed_out finished 50", ending
+    assert ending == "timed_out finished 50", ending
     assert {len(members) for members in found} == {51}
 
 
@@ -121,20 +144,19 @@ def check_half_close():
     # After the longer pause, the server is waiting to write.
     for pause in [0, 2]:
         client = Client()
-        assert client.ask("search endless s") == "started 1"
-        assert client.line() == "finished 1 50"
+        search = client.start_search("endless s")
+        assert client.line() == f"finished {search} 50"
         time.sleep(pause)
         client.socket.shutdown(socket.SHUT_WR)
         time.sleep(0.1)
-        found, ending = client.read_to_end()
-        assert ending == "ended 1 closing finished 50"
+        found, ending = client.read_to_end(search)
+        assert ending == "closing finished 50"
         assert all(len(members) == 51 for members in found)
 
 
 def slowest_answer_during_searches(_):
     client = Client()
-    for number in range(1, MAX_SEARCHES + 1):
-        assert client.ask("search endless s seconds 600") == f"started {number}"
+    searches = [client.start_search("endless s seconds 600") for _ in range(MAX_SEARCHES)]
     assert client.ask("search endless s") == "error too_many_searches"
 
     slowest = 0
@@ -147,9 +169,8 @@ def slowest_answer_during_searches(_):
     while len(heard_from) < MAX_SEARCHES:
         heard_from.add(client.line(skipping="finished").split()[1])
 
-    for number in range(1, MAX_SEARCHES + 1):
-        assert client.ask(f"cancel {number}") == f"canceling {number}"
-        assert client.read_to_end()[1] == f"ended {number} canceled finished 50"
+    for search in searches:
+        assert client.cancel(search)[1] == "canceled finished 50"
     return slowest
 
 
@@ -166,10 +187,7 @@ def check_questions_during_many_searches():
 def check_widest_model():
     client = Client()
     client.upload("wide", WIDE)
-    assert client.ask("search wide s") == "started 1"
-    found, ending = client.read_to_end()
-    assert sorted(found) == [[name] for name in short_names(MAX_PIECES - 1)]
-    assert ending == "ended 1 complete"
+    client.expect_search("wide s", [[name] for name in short_names(MAX_PIECES - 1)], seconds=60)
 
 
 @server()
@@ -178,16 +196,12 @@ def check_counts():
     client = Client()
     client.upload("endless", ENDLESS)
     client.upload("wide", WIDE)
-    for number, (model, count, ending) in enumerate([
-        ("endless", 10_000, "count_limit finished 50"),
-        ("wide", 500, "count_limit finished 0"),
-    ], start=1):
-        assert client.ask(f"search {model} s count {count}") == f"started {number}"
-        found, last = client.read_to_end()
-        assert (len(found), last) == (count, f"ended {number} {ending}"), (len(found), last)
+    for model, count, finished in [("endless", 10_000, 50), ("wide", 500, 0)]:
+        found, ending = client.search(f"{model} s count {count}")
+        assert len(found) == count, len(found)
+        assert ending == f"count_limit finished {finished}", ending
 
-    assert client.ask("search endless s count 1000000000 seconds 1") == "started 3"
-    assert client.read_to_end()[1] == "ended 3 timed_out finished 50"
+    assert client.search("endless s count 1000000000 seconds 1")[1] == "timed_out finished 50"
 
 
 @server()
@@ -195,15 +209,13 @@ def check_interruptions_after_count():
     """A search has sent its count, and is many seconds from finding that there's another."""
     client, copies = Client(), short_names(MAX_PIECES - 2)
     client.upload("distant", [*group("pool", "any", copies), "component s needs pool"])
-    assert client.ask("search distant s count 1 seconds 1") == "started 1"
-    found, ending = client.read_to_end()
-    assert found == [["s"]] and ending.startswith("ended 1 timed_out finished "), ending
+    found, ending = client.search("distant s count 1 seconds 1")
+    assert found == [["s"]] and ending.startswith("timed_out finished "), ending
 
-    assert client.ask("search distant s count 1") == "started 2"
-    assert client.line() == "found 2 s"
-    assert client.ask("cancel 2") == "canceling 2"
-    found, ending = client.read_to_end()
-    assert found == [] and ending.startswith("ended 2 canceled finished "), ending
+    search = client.start_search("distant s count 1")
+    assert client.line() == f"found {search} s"
+    found, ending = client.cancel(search)
+    assert found == [] and ending.startswith("canceled finished "), ending
 
 
 def densest():
@@ -224,16 +236,14 @@ def check_densest_model():
     client.upload("endless", ENDLESS)
 
     # The upload is written whole, while the lines of a search pile up unread.
-    assert client.ask("search endless s") == "started 1"
-    assert client.line() == "finished 1 50"
+    search = client.start_search("endless s")
+    assert client.line() == f"finished {search} 50"
     client.upload("dense", lines)
-    assert client.ask("cancel 1") == "canceling 1"
-    assert client.read_to_end()[1] == "ended 1 canceled finished 50"
+    assert client.cancel(search)[1] == "canceled finished 50"
 
     assert client.ask(f"check dense {service} {' '.join(copies)}") == f"down {' '.join(copies)}"
-    assert client.ask(f"search dense {service} seconds 1") == "started 2"
-    found, ending = client.read_to_end()
-    assert found == [] and int(ending.removeprefix("ended 2 timed_out finished ")) < len(copies)
+    found, ending = client.search(f"dense {service} seconds 1")
+    assert found == [] and int(ending.removeprefix("timed_out finished ")) < len(copies)
 
 
 @server()
@@ -241,18 +251,14 @@ def check_narrowed_densest_model():
     """A client runs all the searches that it may, and each has its own remains of the model."""
     client, (lines, service, copies) = Client(), densest()
     client.upload("dense", lines)
-    search = f"search dense {service}"
-    assert client.ask(f"{search} broken {','.join(copies)}") == "error already_down"
-    assert client.ask(f"{search} broken {','.join(copies[3:])} seconds 10") == "started 1"
-    assert client.read_to_end() == ([copies[:3]], "ended 1 complete")
+    question = f"dense {service} broken"
+    assert client.ask(f"search {question} {','.join(copies)}") == "error already_down"
+    client.expect_search(f"{question} {','.join(copies[3:])}", [copies[:3]])
 
-    numbers = range(2, 2 + MAX_SEARCHES)
-    for number in numbers:
-        assert client.ask(f"{search} broken {copies[number]}") == f"started {number}"
+    searches = [client.start_search(f"{question} {copy}") for copy in copies[:MAX_SEARCHES]]
     time.sleep(1)
-    for number in numbers:
-        assert client.ask(f"cancel {number}") == f"canceling {number}"
-        assert client.read_to_end()[1].startswith(f"ended {number} canceled ")
+    for search in searches:
+        assert client.cancel(search)[1].startswith("canceled ")
 
 
 @server()
@@ -264,8 +270,7 @@ def check_longest_lists():
     assert client.ask(f"check pair s {'a ' * count}b") == "down a b"
     assert client.ask(f"check pair s {'a ' * count}c") == "error no_such_piece c"
     assert client.ask(f"search pair s except {'a,' * count}c") == "error no_such_piece c"
-    assert client.ask(f"search pair s broken {'a,' * count}a") == "started 1"
-    assert client.read_to_end() == ([["b"]], "ended 1 complete")
+    client.expect_search(f"pair s broken {'a,' * count}a", [["b"]])
 
 
 @server()
@@ -280,8 +285,7 @@ def check_questions_during_matching():
     def match():
         target = f"long-names {names[0]}"
         assert matcher.ask(f"check {target} {' '.join(patterns)}") == f"down {names[0]}"
-        number = matcher.ask(f"search {target} only {','.join(patterns)}").removeprefix("started ")
-        assert matcher.read_to_end() == ([names[:1]], f"ended {number} complete")
+        matcher.expect_search(f"{target} only {','.join(patterns)}", [names[:1]])
 
     def slowest_answer_as_share_of_matching():
         with ThreadPoolExecutor(1) as pool:
@@ -309,10 +313,7 @@ def check_three_racks():
         ],
         f"service s needs all of {' '.join(hosts)}",
     ])
-    assert client.ask("search racks s only rack-* seconds 2") == "started 1"
-    found, ending = client.read_to_end()
-    assert sorted(found) == [["rack-0", "rack-1"], ["rack-0", "rack-2"], ["rack-1", "rack-2"]]
-    assert ending == "ended 1 complete"
+    client.expect_search("racks s only rack-*", pairs_within_threes("rack", range(3)), seconds=2)
 
 
 # Each of three racks holds a hundred hosts, and the service needs half of them all.
@@ -328,7 +329,7 @@ POOL = [
 def check_racks_beside_endless_hosts():
     client = Client()
     client.upload("pool", POOL)
-    assert client.ask("search pool web except rack-*") == "started 1"
+    client.start_search("pool web except rack-*")
     lines = []
 
     def read_until(start):
@@ -373,23 +374,13 @@ def pairs_within_threes(prefix, numbers):
     ]
 
 
-def expect_search(client, request, combinations, endings=("complete",)):
-    """The search has ten seconds to send just these combinations. Returns them in its order."""
-    number = client.ask(f"search {request} seconds 10").removeprefix("started ")
-    found, ending = client.read_to_end()
-    assert ending.removeprefix(f"ended {number} ") in endings, (request, ending)
-    assert sorted(found) == sorted(sorted(members) for members in combinations), request
-    assert found == sorted(found, key=len), request
-    return found
-
-
 @server()
 def check_tiers_on_three_racks():
     client, pairs = Client(), pairs_within_threes("rack", range(3))
     client.upload("m", tiers(3, "service"))
     for request in ["m s39", "m s39 only *"]:
-        found = expect_search(client, request, pairs)
-        expect_search(client, f"{request} count 2", found[:2], ["count_limit finished 1"])
+        found = client.expect_search(request, pairs)
+        client.expect_search(f"{request} count 2", found[:2], ["count_limit finished 1"])
 
     client.upload("m", tiers(3, "component"))
     for tier in range(40):
@@ -397,58 +388,55 @@ def check_tiers_on_three_racks():
         pairs += [[f"s{tier}-{a}", f"rack-{b}"] for a, b in itertools.permutations(range(3), 2)]
     assert len(pairs) == 363
     for request in ["m s39 size 2", "m s39 size 2 only *"]:
-        found = expect_search(client, request, pairs, ["size_limit finished 2", "complete"])
+        found = client.expect_search(request, pairs, ["size_limit finished 2", "complete"])
 
-    number = client.ask("search m s39 seconds 10").removeprefix("started ")
+    search = str(client.start_search("m s39 seconds 10"))
     assert [client.line(skipping="finished").split()[2:] for _ in pairs] == found
     last = client.line().split()
-    assert last == ["ended", number, "complete"] or (last[0] == "finished" and int(last[2]) >= 2)
+    assert last == ["ended", search, "complete"] or (last[0] == "finished" and int(last[2]) >= 2)
     client.socket.close()
 
 
 @server()
 def check_counts_of_tiers():
     """A count gives the first of the search's pairs, in the same order."""
-    uploader = Client()
-    uploader.upload("m", tiers(3, "component"))
+    Client().upload("m", tiers(3, "component"))
+    request = "m s39 size 2"
+    pairs, _ = Client().search(request)
+    assert len(pairs) == 363 and all(len(members) == 2 for members in pairs)
+    for count in [100, 362]:
+        outcome = Client().search(f"{request} count {count}")
+        assert outcome == (pairs[:count], "count_limit finished 1"), count
 
-    def lines_of(request):
+    def all_lines(request):
         client = Client()
-        client.send(request)
+        client.start_search(request)
         lines = [client.line()]
         while not lines[-1].startswith("ended"):
             lines.append(client.line())
         return lines
 
-    uncounted = lines_of("search m s39 size 2")
-    pairs = [line for line in uncounted if line.startswith("found")]
-    assert len(pairs) == 363 and all(len(line.split()[2:]) == 2 for line in pairs)
-    for count in [100, 362]:
-        lines = lines_of(f"search m s39 size 2 count {count}")
-        assert [line for line in lines if line.startswith("found")] == pairs[:count]
-        assert lines[-1] == "ended 1 count_limit finished 1"
-    assert lines_of("search m s39 size 2 count 363") == uncounted
+    assert all_lines(f"{request} count 363") == all_lines(request)
 
 
 @server()
 def check_tiers_on_many_racks():
     client, pairs = Client(), pairs_within_threes("rack", range(15))
     client.upload("m", tiers(15, "service"))
-    expect_search(client, "m s39", pairs)
+    client.expect_search("m s39", pairs)
 
     client.upload("m", tiers(15, "component"))
-    expect_search(client, "m s39 only rack-*", pairs)
-    expect_search(client, "m s39 only rack-* count 15", pairs)
-    expect_search(client, "m s39 except s* broken rack-0", [["rack-1"], ["rack-2"], *pairs[3:]])
-    expect_search(
-        client,
+    client.expect_search("m s39 only rack-*", pairs)
+    client.expect_search("m s39 only rack-* count 15", pairs)
+    client.expect_search("m s39 except s* broken rack-0", [["rack-1"], ["rack-2"], *pairs[3:]])
+    client.expect_search(
         "m s39 broken rack-0,rack-3 only rack-* except rack-1,rack-4",
         [["rack-2"], ["rack-5"], *pairs_within_threes("rack", range(6, 15))],
     )
 
     for racks in [13, 16, 17]:
         client.upload("m", tiers(racks, "component"))
-        expect_search(client, "m s39 only rack-*", [
+        client.expect_search("m s39 only rack-*", [
             [f"rack-{rack}", f"rack-{(rack + apart) % racks}"]
             for rack in range(racks)
             for apart in [1, 2]
@@ -461,13 +449,13 @@ def check_many_outages_with_few_answers():
     client = Client()
     client.upload("pool", POOL)
     rack_pairs = [["rack-1", "rack-2"], ["rack-1", "rack-3"], ["rack-2", "rack-3"]]
-    expect_search(client, "pool web count 3", rack_pairs, ["count_limit finished 51"])
+    client.expect_search("pool web count 3", rack_pairs, ["count_limit finished 51"])
 
     lines = [f"service s needs all of {' '.join(f'shard-{shard}' for shard in range(20))}"]
     for shard in range(20):
         lines += group(f"shard-{shard}", 2, [f"host-{3 * shard + at}" for at in range(3)])
     client.upload("shards", lines)
-    expect_search(client, "shards s", pairs_within_threes("host", range(60)))
+    client.expect_search("shards s", pairs_within_threes("host", range(60)))
 
 
 def drawn_tiers(draw, racks):
@@ -532,7 +520,7 @@ def check_drawn_models_with_few_outages():
 
         request = f"m {pieces[-1][0]} size {size} {draw.choice(['', 'only *'])}"
         endings = ["complete"] + [f"size_limit finished {size}"] * (size < component_count)
-        expect_search(client, request, minimal_outages(pieces, outages), endings)
+        client.expect_search(request, minimal_outages(pieces, outages), endings)
 
 
 @server()
@@ -575,7 +563,7 @@ def check_full_server():
     """A newcomer is turned away, those who are connected carry on, and a place can be used again."""
     searcher = Client()
     searcher.upload("endless", ENDLESS)
-    assert searcher.ask("search endless s") == "started 1"
+    search = searcher.start_search("endless s")
     others = []
     while (reply := (newcomer := Client()).ask("check endless s")) == "up":
         others.append(newcomer)
@@ -584,8 +572,7 @@ def check_full_server():
     assert len(others) >= FEW_FILES // 2
 
     assert all(client.ask("check endless s") == "up" for client in others)
-    assert searcher.ask("cancel 1") == "canceling 1"
-    assert searcher.read_to_end()[1] == "ended 1 canceled finished 50"
+    assert searcher.cancel(search)[1] == "canceled finished 50"
 
     for client in others:
         client.socket.shutdown(socket.SHUT_WR)
@@ -598,14 +585,12 @@ def expect_small_searches_beside(lines):
     hog, client = Client(), Client()
     hog.upload("heavy", lines)
     client.upload("small", ["component s"])
-    for number in range(1, MAX_SEARCHES + 1):
-        assert hog.ask("search heavy s") == f"started {number}"
+    for _ in range(MAX_SEARCHES):
+        hog.start_search("heavy s")
 
     start = time.monotonic()
     while time.monotonic() - start < 3:
-        number = client.ask("search small s seconds 2").removeprefix("started ")
-        outcome = client.read_to_end()
-        assert outcome == ([["s"]], f"ended {number} complete"), outcome
+        client.expect_search("small s", [["s"]], seconds=2)
     hog.socket.shutdown(socket.SHUT_WR)
     hog.reader.read()
 
