@@ -1,8 +1,8 @@
-// Chooses the fact that a branch is split on. Any open fact gives the same combinations, so this
-// only decides how long a search takes.
+// Chooses the fact that an ordinary pass splits a branch on. Any open fact gives the same
+// combinations, so this only decides how long a search takes, and their order within each size.
 import ./branch { Branch, Fact }
 import ./estimate { Estimate }
-import ./model { count_down_grows, PieceId }
+import ./model { PieceId }
 import ./survey { Survey }
 
 // Every outage of this many components can be tried in a few thousand steps.
@@ -23,8 +23,6 @@ pub fn open_fact(branch: Branch, survey: Survey, estimate: Estimate) -> Fact {
     survey.causes_matter(branch, id)
   }
 
-  // Splitting on causes suits a model with many components. But if there are only a few, it meets
-  // the same outages again under each piece that they take down, which can take exponentially long.
   if has_few_components(branch, survey) {
     return :breaks(cheapest_component(branch, survey, estimate, branch.service))
   }
@@ -56,12 +54,18 @@ pub fn open_fact(branch: Branch, survey: Survey, estimate: Estimate) -> Fact {
   :breaks(id)
 }
 
+// Whether a branch is so small that it's best split on components alone. That heads off the
+// slowness that sweep.stet describes, and each remedy covers what the other can't. This one acts
+// from the first step, but only for a dozen components. A sweep works for any number, but only
+// after a thousand branches or more. Changing either one changes the order of some searches'
+// answers.
+//
 // The assumptions count too. Otherwise a large search would try every outage of a few components in
 // each of its many small branches.
 fn has_few_components(branch: Branch, survey: Survey) -> Bool {
   proved require survey.is_of(branch)
 
-  branch.assumptions.size + survey.component_count(branch) <= few_components
+  branch.assumptions.size + survey.open_component_count(branch) <= few_components
 }
 
 // Returns the causes of a piece that aren't down yet, but could be.
@@ -116,30 +120,4 @@ fn is_shared(survey: Survey, component: PieceId, pieces: [PieceId]) -> Bool {
   }
 
   pieces.count(id => is_affected[id]) > 1
-}
-
-// Returns a component that could still help to stop the service. A sweep has no survey to go by.
-pub fn open_component(branch: Branch) -> PieceId {
-  proved require branch.worst.down[branch.service] and not branch.best.down[branch.service]
-  claim never panics
-  claim terminates
-  claim branch.is_open(:breaks(result))
-
-  model = branch.best.model
-  proof model.effect_is_settled(branch.best.broken)
-  proof model.effect_is_settled(branch.worst.broken)
-
-  var id = branch.service
-  while not branch.worst.broken[id] {
-    invariant id < model.pieces.size and branch.worst.down[id] and not branch.best.down[id]
-    decreases id
-
-    needs = model.pieces[id].needs
-    id = needs.first_where(need => branch.worst.down[need] and not branch.best.down[need]) else {
-      proof count_down_grows(needs, branch.worst.down, branch.best.down)
-      panic("a piece that can't break is in doubt only if one of its needs is")
-    }
-  }
-
-  id
 }

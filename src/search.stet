@@ -4,35 +4,24 @@
 // on a fact: first it's assumed to hold, and then not to. The two halves share no combination, so
 // nothing has to be remembered about those that were found, and a search's memory doesn't grow.
 //
-// Examining a branch can rule out a vast number of outages at once. But a pass can also meet the
-// same few again under each piece that they take down. So once a search has spent about as long as
-// it would take to try them all, its pass starts over as a sweep, which tries each at most once.
-part proofs/search
+// A pass that's taking too long starts over as a sweep, which sweep.stet describes.
+part sweep, proofs/search
 
 import ./branch { are_chances_right, Assumption, Branch, Fact }
 import ./choice
 import ./effort { Effort }
 import ./estimate { Estimate }
-import ./model { is_within, lists_members, max_pieces, Model, PieceId, size_of }
+import ./model { count_down_grows, is_within, lists_members, max_pieces, Model, PieceId, size_of }
 import ./outage { Outage, restores_any }
 import ./survey { Survey }
 
 // No pass is for a larger size. A branch's members and its estimate are each at most the model's.
 const size_bound = 2 * max_pieces
 
-// A pass becomes a sweep once its search has examined this many branches, and one more for every
-// two outages that a sweep could try. Sooner would slow the searches that were about to finish, and
-// later would risk README.md's ten seconds.
-const branches_before_sweep = 1_000
-const outages_per_branch = 2
-
 pub type Search {
   branch: Branch,
-  component_count: Size,    // how many components could help to stop the service
-  examined_count: Int = 0,  // how many branches all the passes have examined, outside sweeps
-
-  // If this pass has started over as a sweep, the assumptions of the branch that it had come to.
-  sweeping_from: List<Assumption>? = none,
+  sweep: Sweep? = none,  // It's none unless this pass has started over as one.
+  sweep_trigger: SweepTrigger,
 
   // Every combination of up to this size has been found. The current pass is for the next size.
   pub readonly finished_size: Size = 0,
@@ -45,8 +34,8 @@ pub type Search {
 }
   claim if @next_size is some(size) { @finished_size + 1 < size <= size_bound }
   claim size_of(@branch.best.broken) <= @finished_size + 1 <= size_bound
-  claim if @sweeping_from is some(assumptions) {
-    every assumption in assumptions { assumption.fact.piece() < @branch.best.broken.size }
+  claim if @sweep is some(sweep) {
+    every assumption in sweep.left_off_at { assumption.fact.piece() < @branch.best.broken.size }
   }
   claim every combination: List<Bool> {
     if @owes(combination) { @is_ahead(combination) or @is_put_off(combination) }
@@ -110,8 +99,8 @@ pub fn Search.new(model: Frozen<Model>, service: PieceId) -> Search {
   }
 
   branch = Branch(model, service)
-  component_count = Survey(branch).component_count(branch)
-  Search { branch, component_count }
+  sweep_trigger = SweepTrigger(branch)
+  Search { branch, sweep_trigger }
 }
 
 // Judges one branch or starts a sweep, and returns the members of any new combination. It goes over
@@ -148,16 +137,16 @@ pub fn Search.step(edit self, edit effort: Effort) -> List<PieceId>? {
   // Every step gets somewhere, so a search that isn't interrupted becomes complete.
   claim 0 <= @steps_left() < (old self).steps_left()
 
-  if @is_sweep_due() {
+  if @sweep is none and @sweep_trigger.is_due(@finished_size + 1) {
     @start_sweep()
     return none
   }
 
-  verdict = if @sweeping_from is none {
-    @examined_count = @examined_count.saturating_add(1)
-    examine(edit @branch, @finished_size + 1, edit effort)
+  verdict = if @sweep is none {
+    @sweep_trigger.count_branch()
+    judge_by_survey(edit @branch, @finished_size + 1, edit effort)
   } else {
-    try_outage(edit @branch, @finished_size + 1, edit effort)
+    judge_by_cases(edit @branch, @finished_size + 1, edit effort)
   }
 
   match verdict {
@@ -175,7 +164,7 @@ pub fn Search.step(edit self, edit effort: Effort) -> List<PieceId>? {
         }
       }
 
-      is_repeat = @sweeping_from is some(assumptions) and comes_before(assumptions, @branch.best)
+      is_repeat = @sweep is some(sweep) and sweep.is_repeat(@branch.best)
       @leave_branch()
       if not is_repeat { return members }
     }
@@ -214,7 +203,7 @@ fn Search.leave_branch(edit self) {
   claim @steps_left() < (old self).steps_left()
 
   if backtrack(edit @branch) { return }
-  @sweeping_from = none
+  @sweep = none
   if @next_size.take() is some(size) { @finished_size = size - 1 } else { @is_complete = true }
 }
 
@@ -246,7 +235,9 @@ fn backtrack(edit branch: Branch) -> Bool {
   }
 }
 
-fn examine(edit branch: Branch, size: Size, edit effort: Effort) -> Verdict {
+// The judge of an ordinary pass. It surveys the branch and estimates the size of its combinations,
+// which can rule out a vast number of outages at once.
+fn judge_by_survey(edit branch: Branch, size: Size, edit effort: Effort) -> Verdict {
   proved require size_of(branch.best.broken) <= size
   claim never panics
   claim terminates
@@ -276,82 +267,4 @@ fn examine(edit branch: Branch, size: Size, edit effort: Effort) -> Verdict {
   } else {
     :split(choice.open_fact(branch, survey, estimate))
   }
-}
-
-// ## Sweeps
-
-// This goes by steps and not by time, so a search always gives its combinations in the same order.
-fn Search.is_sweep_due(self) -> Bool {
-  @sweeping_from is none
-    and count_outages(@component_count, @finished_size + 1) is some(outages)
-    and @examined_count >= branches_before_sweep + outages / outages_per_branch
-}
-
-// Returns how many ways there are to choose `max_size` or fewer components, or none if it's vast.
-fn count_outages(components: Size, max_size: Size) -> Size? {
-  var total: Size = 1, of_size: Size = 1
-  for size in 0..min(max_size, components) {
-    of_size = try Size.of((try of_size.checked_mul(components - size)) / (size + 1))
-    total = try Size.of(total + of_size)
-  }
-
-  total
-}
-
-fn Search.start_sweep(edit self) {
-  proved require not @is_complete and @sweeping_from is none
-  claim @branch.is_same_search(old @branch) and @finished_size == old @finished_size
-  claim every combination: List<Bool> { @owes(combination) == (old self).owes(combination) }
-  claim @steps_left() < (old self).steps_left()
-
-  @sweeping_from = @branch.assumptions
-  @next_size = none  // The sweep may show that there's nothing in what was put off.
-  while not @branch.assumptions.is_empty() {
-    invariant @branch.is_same_search(old @branch)
-    invariant size_of(@branch.best.broken) <= size_of(old @branch.best.broken)
-    decreases @branch.assumptions.size
-
-    _ = @branch.retract()
-  }
-}
-
-// Judges a branch by its best and worst cases alone, which is far quicker than examining it. It
-// splits only on components, so no two branches of a sweep end at the same outage.
-fn try_outage(edit branch: Branch, size: Size, edit effort: Effort) -> Verdict {
-  proved require size_of(branch.best.broken) <= size
-  claim never panics
-  claim terminates
-  claim identical(branch, old branch)
-  claim result.is_right(branch, size)
-
-  proof cases_bound_minimal(branch)
-  if not branch.worst.down[branch.service] { return :nothing_new }
-
-  has_room = branch.best.broken.count(is_broken => is_broken) < size
-  if not branch.best.down[branch.service] {
-    return if has_room {
-      :split(:breaks(choice.open_component(branch)))
-    } else {
-      :put_off(size + 1)
-    }
-  }
-
-  is_found =
-    not has_room and branch.has_best() and branch.needs_every_member([branch.service], edit effort)
-  if is_found { :found(branch.best.members()) } else { :nothing_new }
-}
-
-// Returns whether a pass has gone past an outage by the time that it makes these assumptions.
-fn comes_before(assumptions: [Assumption], outage: Outage) -> Bool {
-  proved require every assumption in assumptions { assumption.fact.piece() < outage.broken.size }
-  claim never panics
-  claim result == is_in_first_half(outage.model, assumptions, outage.broken)
-
-  for at, assumption in assumptions {
-    invariant every each in assumptions[..at] { each.is_true_of(outage.model, outage.broken) }
-
-    if not assumption.is_met_by(outage) { return not assumption.holds }
-  }
-
-  false
 }

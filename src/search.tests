@@ -67,7 +67,7 @@ fn expect_plain_answers(
 ) {
   var search = start_narrowed(plain, scope), found = List<List<Text>>(), steps = 0
   while not search.is_complete {
-    if sweep_every is some(period) and steps % period == 0 and search.sweeping_from is none {
+    if sweep_every is some(period) and steps % period == 0 and search.sweep is none {
       search.start_sweep()
     }
 

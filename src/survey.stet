@@ -76,8 +76,8 @@ pub fn Survey.new(branch: Branch) -> Survey {
   Survey { chances, causes, users, frontier }
 }
 
-// Returns how many components matter, and could still break.
-pub fn Survey.component_count(self, branch: Branch) -> Size {
+// Returns how many components matter in this branch, and could still break.
+pub fn Survey.open_component_count(self, branch: Branch) -> Size {
   proved require @is_of(branch)
 
   var count = 0

@@ -145,7 +145,7 @@ fn advance(take feed: Feed) -> (Frozen<Feed>, Text) {
   (Frozen.of(feed), lines)
 }
 
-// Examines one branch, and returns the lines that this gives rise to.
+// Takes one step of the search, and returns the lines that this gives rise to.
 fn Feed.step(edit self, edit effort: Effort) -> Text {
   require not @transcript.has_ended
   claim never panics

@@ -10,8 +10,7 @@ spec fn Search.is_ahead(self, combination: [Bool]) -> Bool {
 
 // The pass had gone past this combination before it started over.
 spec fn Search.came_before_sweep(self, combination: [Bool]) -> Bool {
-  @sweeping_from is some(assumptions)
-    and is_in_first_half(@branch.best.model, assumptions, combination)
+  @sweep is some(sweep) and is_in_first_half(@branch.best.model, sweep.left_off_at, combination)
 }
 
 // The next pass won't skip this combination's size.
@@ -65,7 +64,7 @@ pub spec fn Search.steps_left(self) -> Int {
   if @is_complete { return 0 }
   later_passes = size_bound - (@finished_size + 1)
   walk = tree_size(@branch.fact_count())
-  branches_left(@branch) + (if @sweeping_from is none { walk } else { 0 }) + later_passes * 2 * walk
+  branches_left(@branch) + (if @sweep is none { walk } else { 0 }) + later_passes * 2 * walk
 }
 
 spec fn tree_size(height: Int) -> Int {
