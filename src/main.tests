@@ -5,40 +5,13 @@ import server/scenarios {
   checkpoint, close, power_loss, send_sigterm, set_disk_fault, start, wait, write_bytes,
   write_bytes_until,
 }
+import ./scenes/harness {
+  readme_shop, receive, send, shop_combinations, upload, with_model, with_saved_models, with_server,
+  with_shop,
+}
 import ./sketch { Sketch }
 
 with scenarios
-
-// Three copies of a database, two of which share a rack. Both racks are on the same two feeds.
-const readme_shop = """
-  component feed-a
-  component feed-b
-  component rack-1 needs any of feed-a feed-b
-  component rack-2 needs any of feed-a feed-b
-  component db-1 needs rack-1
-  component db-2 needs rack-1
-  component db-3 needs rack-2
-  service writes needs 2 of db-1 db-2 db-3
-  """
-
-const shop: Text = "{readme_shop}\nservice reads needs any of db-1 db-2 db-3"
-
-fn with_server(scenario: fn()) {
-  scenarios.run(main, settings: ["--port", "8090", "--data", "data"], scenario)
-}
-
-// Sends a request on the named connection, which stays open, and returns the reply.
-fn send(connection: Str, request: Str) -> Text {
-  write_bytes(connection, "{request}\n", 10s).bytes().utf8_lossy().trim_end()
-}
-
-fn receive(connection: Str) -> Text {
-  write_bytes(connection, "", 1s).bytes().utf8_lossy().trim_end()
-}
-
-fn upload(connection: Str, name: Str, source: Str) -> Text {
-  send(connection, "upload {name}\n{source}\nend")
-}
 
 // ## Connections
 
@@ -55,8 +28,7 @@ test "a line that isn't a command closes the connection, and the lines after it 
 }
 
 test "a request in the wrong form is refused with the right one, and the connection carries on" {
-  with_server(() => {
-    expect upload("ann", "shop", readme_shop) == "saved 8"
+  with_model("shop", readme_shop, () => {
     expect send("ann", "models shop") == "error usage models"
     expect send("ann", "delete") == "error usage delete MODEL"
     expect send("ann", "cancel one") == "error usage cancel SEARCH"
@@ -302,21 +274,6 @@ fn hash_refusal(line: Int) -> Text {
   "error bad_model line {line}: a comment needs a space before its #"
 }
 
-// Starts the server on a folder that holds these models, as an earlier version would have left it.
-fn with_saved_models(models: [(Str, Text)], scenario: fn()) {
-  scenarios.run(
-    () => {
-      with saved_state.Store = database.open_in("data", saved_state.Options {}) {
-        for (name, source) in models { catalog.save(name, "{source}\n") }
-      }
-
-      main()
-    },
-    settings: ["--port", "8090", "--data", "data"],
-    scenario,
-  )
-}
-
 fn expect_first_search_finds_the_feed() {
   lines = send("ann", "search p web").lines().filter(line => not line.starts_with("finished"))
   expect lines.sorted() == ["ended 1 complete", "found 1 feed", "found 1 pdu-1", "started 1"]
@@ -436,8 +393,7 @@ test "whatever a saved model's comments hold, it's shown safely, and refused jus
 // ## Questions
 
 test "a check says whether a service is down, and which single repairs would bring it back" {
-  with_server(() => {
-    expect upload("ann", "shop", shop) == "saved 9"
+  with_shop(() => {
     expect send("ann", "check shop writes") == "up"
     expect send("ann", "check shop reads rack-1 feed-a") == "up"
     expect send("ann", "check shop writes rack-1 feed-a") == "down rack-1"
@@ -449,8 +405,7 @@ test "a check says whether a service is down, and which single repairs would bri
 }
 
 test "a check refuses a name that it can't use, and doesn't answer without it" {
-  with_server(() => {
-    expect upload("ann", "shop", shop) == "saved 9"
+  with_shop(() => {
     expect send("ann", "check mail writes") == "error no_such_model"
     expect send("ann", "check shop write") == "error no_such_piece write"
     expect send("ann", "check shop writes rack1") == "error no_such_piece rack1"
@@ -460,16 +415,14 @@ test "a check refuses a name that it can't use, and doesn't answer without it" {
 }
 
 test "a comma doesn't separate the items of a check" {
-  with_server(() => {
-    expect upload("ann", "shop", readme_shop) == "saved 8"
+  with_model("shop", readme_shop, () => {
     expect send("ann", "check shop writes db-1,db-2") == "error no_such_piece db-1,db-2"
     expect send("ann", "check shop writes db-1 db-2") == "down db-1 db-2"
   })
 }
 
 test "a check takes patterns among its components, and its reply names components" {
-  with_server(() => {
-    expect upload("ann", "shop", shop) == "saved 9"
+  with_shop(() => {
     expect send("ann", "check shop writes feed-* feed-a") == "down feed-a feed-b"
     expect send("ann", "check shop writes db-1* *k-2") == "down db-1 rack-2"
     expect send("ann", "check shop writes db-*") == "down"
@@ -478,8 +431,7 @@ test "a check takes patterns among its components, and its reply names component
 }
 
 test "a pattern has to match a component, and a model or a service is never a pattern" {
-  with_server(() => {
-    expect upload("ann", "shop", shop) == "saved 9"
+  with_shop(() => {
     expect send("ann", "check shop writes * writ*") == "error no_such_piece writ*"
     expect send("ann", "check shop writes Rack-*") == "error no_such_piece Rack-*"
     expect send("ann", "check shop db-* db-1") == "error no_such_piece db-*"
@@ -489,8 +441,7 @@ test "a pattern has to match a component, and a model or a service is never a pa
 
 test "a check may have any number of names, but only 100 patterns, of up to 64 characters each" {
   usage = "error usage check MODEL SERVICE [COMPONENT...]"
-  with_server(() => {
-    expect upload("ann", "shop", shop) == "saved 9"
+  with_shop(() => {
     expect send("ann", "check shop writes {"*-3 ".repeat(100)}{"db-3 ".repeat(500)}") == "up"
     expect send("ann", "check shop writes {"*-3 ".repeat(101)}") == usage
     expect send("ann", "check shop writes {"*".repeat(63)}3") == "up"
@@ -524,25 +475,17 @@ test "a check of any piece, with names in any order or repeated, gets the plain 
 // ## Searches
 
 test "a search streams each size in turn, and shows which copies share a rack" {
-  with_server(() => {
-    expect upload("ann", "shop", shop) == "saved 9"
+  with_shop(() => {
     lines = send("ann", "search shop writes").lines()
     expect lines[..3] == ["started 1", "found 1 rack-1", "finished 1 1"]
-    expect lines[3..9].sorted() == [
-      "found 1 db-1 db-2",
-      "found 1 db-1 db-3",
-      "found 1 db-1 rack-2",
-      "found 1 db-2 db-3",
-      "found 1 db-2 rack-2",
-      "found 1 feed-a feed-b",
-    ]
+    expect lines[3..9].sorted().map(line => copy line)
+      == shop_combinations[1..].map(members => "found 1 {members}")
     expect lines[9..].filter(line => not line.starts_with("finished")) == ["ended 1 complete"]
   })
 }
 
 test "a search stops at the size that was asked for" {
-  with_server(() => {
-    expect upload("ann", "shop", shop) == "saved 9"
+  with_shop(() => {
     expect send("ann", "search shop writes size 1")
       == "started 1\nfound 1 rack-1\nfinished 1 1\nended 1 size_limit finished 1"
     expect send("ann", "search shop reads size 1")
@@ -552,8 +495,7 @@ test "a search stops at the size that was asked for" {
 }
 
 test "a size or a time may be given twice, and then the last counts, but each has to be valid" {
-  with_server(() => {
-    expect upload("ann", "shop", readme_shop) == "saved 8"
+  with_model("shop", readme_shop, () => {
     expect finds("ann", "shop writes size 2 seconds 1 size 1 seconds 5", "size_limit finished 1")
       == ["rack-1"]
     expect send("ann", "search shop writes size 0 size 1") == search_usage
@@ -606,8 +548,7 @@ fn finds(connection: Str, request: Str, ending: Str = "complete") -> List<Text> 
 }
 
 test "a search with broken components finds the further failures, and counts only those" {
-  with_server(() => {
-    expect upload("ann", "shop", shop) == "saved 9"
+  with_shop(() => {
     expect finds("ann", "shop writes broken rack-2") == ["db-1", "db-2", "rack-1", "feed-a feed-b"]
     expect finds("ann", "shop writes broken feed-a,db-3,feed-a")
       == ["db-1", "db-2", "feed-b", "rack-1"]
@@ -619,8 +560,7 @@ test "a search with broken components finds the further failures, and counts onl
 }
 
 test "a component that may not break is in no combination, but still goes down with its needs" {
-  with_server(() => {
-    expect upload("ann", "shop", shop) == "saved 9"
+  with_shop(() => {
     for request in ["writes only rack-*,feed-*", "writes except db-*", "db-1 except db-1"] {
       expect finds("ann", "shop {request}") == ["rack-1", "feed-a feed-b"]
     }
@@ -631,16 +571,12 @@ test "a component that may not break is in no combination, but still goes down w
 }
 
 test "broken wins over except, which wins over only, and none of them outlasts its search" {
-  with_server(() => {
-    expect upload("ann", "shop", shop) == "saved 9"
+  with_shop(() => {
     expect finds("ann", "shop writes except rack-*,feed-b only *-1,feed-* broken rack-2")
       == ["db-1"]
     expect finds("ann", "shop writes only db-3").is_empty()
     expect finds("ann", "shop writes except *").is_empty()
-    expect finds("ann", "shop writes") == [
-      "rack-1", "db-1 db-2", "db-1 db-3", "db-1 rack-2", "db-2 db-3", "db-2 rack-2",
-      "feed-a feed-b",
-    ]
+    expect finds("ann", "shop writes") == shop_combinations
   })
 }
 
@@ -648,8 +584,7 @@ const search_usage: Text = "error usage search MODEL SERVICE [seconds N] [size N
   + "[broken LIST] [only LIST] [except LIST]"
 
 test "a search with a slip in any item is refused, and takes no id" {
-  with_server(() => {
-    expect upload("ann", "shop", shop) == "saved 9"
+  with_shop(() => {
     for (options, refusal) in [
       ("broken rack-1", "error already_down"),
       ("only writes", "error not_a_component writes"),
@@ -676,8 +611,7 @@ test "a search with a slip in any item is refused, and takes no id" {
 test "a search may have any number of names, but only 100 patterns in all its lists together" {
   lists =
     "broken {"*-3,".repeat(40)}db-3 only {"db-*,db-1,".repeat(40)}db-1 except {"*-2,".repeat(19)}"
-  with_server(() => {
-    expect upload("ann", "shop", shop) == "saved 9"
+  with_shop(() => {
     expect finds("ann", "shop writes {lists}{"*".repeat(63)}2") == ["db-1"]
     expect send("ann", "search shop writes {lists}{"*".repeat(64)}2") == search_usage
     expect send("ann", "search shop writes {lists}*-2,*-2") == search_usage
@@ -755,8 +689,7 @@ test "a search of a random model, with options in any order, finds the plain acc
 // ## Searches with a count
 
 test "a search ends when it comes to one more combination than its count" {
-  with_server(() => {
-    expect upload("ann", "shop", shop) == "saved 9"
+  with_shop(() => {
     expect send("bo", "search shop writes count 1")
       == "started 1\nfound 1 rack-1\nfinished 1 1\nended 1 count_limit finished 1"
     expect send("bo", "cancel 1") == "error no_such_search"
@@ -764,13 +697,9 @@ test "a search ends when it comes to one more combination than its count" {
 }
 
 test "a search with no more combinations than its count is complete" {
-  with_server(() => {
-    expect upload("ann", "shop", shop) == "saved 9"
+  with_shop(() => {
     for options in ["count 7", "count 1000000000", "count 1 count 7"] {
-      expect finds("ann", "shop writes {options}") == [
-        "rack-1", "db-1 db-2", "db-1 db-3", "db-1 rack-2", "db-2 db-3", "db-2 rack-2",
-        "feed-a feed-b",
-      ]
+      expect finds("ann", "shop writes {options}") == shop_combinations
     }
 
     expect finds("ann", "shop writes except * count 1").is_empty()
@@ -778,16 +707,14 @@ test "a search with no more combinations than its count is complete" {
 }
 
 test "a size isn't finished if its last combination is held back" {
-  with_server(() => {
-    expect upload("ann", "shop", shop) == "saved 9"
+  with_shop(() => {
     expect finds("ann", "shop writes count 6", "count_limit finished 1").size == 6
     expect finds("ann", "shop writes count 2 broken rack-2", "count_limit finished 0").size == 2
   })
 }
 
 test "a count goes with the other options, and only what they allow is counted" {
-  with_server(() => {
-    expect upload("ann", "shop", shop) == "saved 9"
+  with_shop(() => {
     expect finds("ann", "shop writes count 3 broken rack-2", "count_limit finished 1")
       == ["db-1", "db-2", "rack-1"]
     expect finds("ann", "shop writes count 4 broken rack-2")
@@ -800,8 +727,7 @@ test "a count goes with the other options, and only what they allow is counted" 
 }
 
 test "a search with a bad count is refused, and takes no id" {
-  with_server(() => {
-    expect upload("ann", "shop", shop) == "saved 9"
+  with_shop(() => {
     for count in ["", "0", "-1", "two", "1.5", "1000000001", "0 count 1"] {
       expect send("bo", "search shop writes count {count}") == search_usage
     }
@@ -871,8 +797,7 @@ test "with any count, a search sends what it would without one, up to the combin
 
 test "searches that run at once each have their own count" {
   counts = [3, 7, 1, 6]
-  with_server(() => {
-    expect upload("ann", "shop", shop) == "saved 9"
+  with_shop(() => {
     uncounted = lines_of_search(1, send("ann", "search shop writes"))
     requests =
       counts.map(count => "search shop writes count {count}\n").join("") + "search shop writes"
@@ -1034,8 +959,7 @@ test "a flood that isn't being read holds up no other connection, and can still 
 }
 
 test "however searches and cancels race, each search ends once and claims only what it sent" {
-  with_server(() => {
-    expect upload("ann", "shop", shop) == "saved 9"
+  with_shop(() => {
     requests = "search shop writes\nsearch shop writes\ncheck shop writes\ncancel 1"
     streams = simulate(only: [], () => tasks.map(["ann", "bo"], name => send(name, requests)))
     for stream in streams {

@@ -3,7 +3,7 @@
 import net
 import tasks
 import server/scenarios { send_sigterm, set_disk_fault, wait }
-import ./main
+import ./scenes/harness { port_number, with_server }
 import ./sketch { Scope, Sketch }
 
 with scenarios
@@ -33,8 +33,8 @@ fn with_question(
   scenario: fn(edit Client),
 ) {
   options = scope.options().join(" ").replace(" p", " {padding}p").replace(",", ",{padding}")
-  scenarios.run(main.main, settings: ["--port", "8090", "--data", "data"], () => {
-    socket = net.connect("127.0.0.1", 8090) catch e { panic("{e}") }
+  with_server(() => {
+    socket = net.connect("127.0.0.1", port_number) catch e { panic("{e}") }
     var client = Client { socket, service: padding + plain.service(), options, combinations }
     client.send("upload random{plain.source().replace(" p", " {padding}p")}\nend")
     client.read()
