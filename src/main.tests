@@ -9,6 +9,7 @@ import ./scenes/harness {
   readme_shop, receive, send, shop_combinations, upload, with_model, with_saved_models, with_server,
   with_shop,
 }
+import ./scenes/search_report { finds, Line, Report, run_search, size_of }
 import ./sketch { Sketch }
 
 with scenarios
@@ -274,11 +275,6 @@ fn hash_refusal(line: Int) -> Text {
   "error bad_model line {line}: a comment needs a space before its #"
 }
 
-fn expect_first_search_finds_the_feed() {
-  lines = send("ann", "search p web").lines().filter(line => not line.starts_with("finished"))
-  expect lines.sorted() == ["ended 1 complete", "found 1 feed", "found 1 pdu-1", "started 1"]
-}
-
 test "a model with a # in a name is refused, and changes nothing" {
   with_server(() => {
     expect upload("ann", "p", powered_by("pdu#1")) == hash_refusal(2)
@@ -286,7 +282,8 @@ test "a model with a # in a name is refused, and changes nothing" {
 
     expect upload("ann", "p", powered_by("pdu-1")) == "saved 3"
     expect send("ann", "check p web feed") == "down feed"
-    expect_first_search_finds_the_feed()
+    report = run_search("ann", "p web")
+    expect report.id == 1 and report.combinations() == ["feed", "pdu-1"]
     expect upload("ann", "p", powered_by("pdu#1")) == hash_refusal(2)
     expect send("ann", "check p web feed") == "down feed"
   })
@@ -310,7 +307,8 @@ test "a saved model with a # in a name is kept, but gets no answers until it's m
     expect send("ann", "check c s a b") == "down a b"
 
     expect upload("ann", "p", powered_by("pdu-1")) == "saved 3"
-    expect_first_search_finds_the_feed()
+    report = run_search("ann", "p web")
+    expect report.id == 1 and report.combinations() == ["feed", "pdu-1"]
   })
 }
 
@@ -476,11 +474,9 @@ test "a check of any piece, with names in any order or repeated, gets the plain 
 
 test "a search streams each size in turn, and shows which copies share a rack" {
   with_shop(() => {
-    lines = send("ann", "search shop writes").lines()
-    expect lines[..3] == ["started 1", "found 1 rack-1", "finished 1 1"]
-    expect lines[3..9].sorted().map(line => copy line)
-      == shop_combinations[1..].map(members => "found 1 {members}")
-    expect lines[9..].filter(line => not line.starts_with("finished")) == ["ended 1 complete"]
+    report = run_search("ann", "shop writes")
+    expect report.id == 1 and report.lines[..3] == [:started, :found("rack-1"), :finished(1)]
+    expect report.combinations() == shop_combinations
   })
 }
 
@@ -516,36 +512,15 @@ test "the stream of a random model has just the plain account's combinations" {
   with_server(() => {
     for id in 1..=100 {
       plain = Sketch(u64(id))
-      expected = plain.combinations().map(members => "found {id} {members.join(" ")}")
       expect upload("ann", "random", plain.source()) == "saved {plain.parts.size}"
-
-      lines = send("ann", "search random {plain.service()}").lines()
-      expect lines.last() == "ended {id} complete"
-      found = lines.filter(line => line.starts_with("found")).map(line => copy line)
-      expect found.sorted() == expected.sorted()
-
-      var finished_size = 0
-      for line in lines {
-        words = line.words().list()
-        if words[0] == "finished" { finished_size = words[2].to_int() else panic("not a size") }
-        if words[0] == "found" { expect words[2..].size == finished_size + 1 }
-      }
+      report = run_search("ann", "random {plain.service()}")
+      expect report.id == id
+      report.expect_agrees_with(plain.combinations())
     }
   })
 }
 
 // ## Narrowed searches
-
-// Checks how a search ends, and returns its combinations, in alphabetical order within each size.
-fn finds(connection: Str, request: Str, ending: Str = "complete") -> List<Text> {
-  lines = send(connection, "search {request}").lines()
-  id = lines[0].strip_prefix("started ") else panic("{request} got {lines[0]}")
-  expect lines.last() == "ended {id} {ending}"
-
-  found = lines.filter_map(line => line.strip_prefix("found {id} ")).map(members => copy members)
-  expect found.is_sorted_by(members => members.count(" "))
-  found.sorted_by(members => (members.count(" "), members[..]))
-}
 
 test "a search with broken components finds the further failures, and counts only those" {
   with_shop(() => {
@@ -553,9 +528,8 @@ test "a search with broken components finds the further failures, and counts onl
     expect finds("ann", "shop writes broken feed-a,db-3,feed-a")
       == ["db-1", "db-2", "feed-b", "rack-1"]
 
-    lines = send("ann", "search shop writes broken rack-2 size 1").lines()
-    expect lines[1..4].sorted() == ["found 3 db-1", "found 3 db-2", "found 3 rack-1"]
-    expect lines[4..] == ["finished 3 1", "ended 3 size_limit finished 1"]
+    report = run_search("ann", "shop writes broken rack-2 size 1", "size_limit finished 1")
+    expect report.id == 3 and report.combinations() == ["db-1", "db-2", "rack-1"]
   })
 }
 
@@ -604,7 +578,7 @@ test "a search with a slip in any item is refused, and takes no id" {
     }
 
     expect send("bo", "search shop db-1 broken db-1") == "error already_down"
-    expect send("bo", "search shop writes").lines()[0] == "started 1"
+    expect run_search("bo", "shop writes").id == 1
   })
 }
 
@@ -678,7 +652,7 @@ test "a search of a random model, with options in any order, finds the plain acc
 
       request = "random {plain.service()} {options.join(" ")}"
       if plain.further_combinations(scope) is some(expected) {
-        expect finds("ann", request).sorted() == expected.map(members => members.join(" ")).sorted()
+        run_search("ann", request).expect_agrees_with(expected)
       } else {
         expect send("ann", "search {request}") == "error already_down"
       }
@@ -733,8 +707,8 @@ test "a search with a bad count is refused, and takes no id" {
     }
 
     expect send("bo", "search shop writes count 1 broken rack-1") == "error already_down"
-    lines = send("bo", "search shop writes").lines()
-    expect lines[0] == "started 1" and lines.count(line => line.starts_with("found")) == 7
+    report = run_search("bo", "shop writes")
+    expect report.id == 1 and report.combinations() == shop_combinations
   })
 }
 
@@ -755,24 +729,18 @@ test "a search that ends at its count tells of the sizes that it skipped, and gi
   })
 }
 
-// Returns the lines of one search, without its id.
-fn lines_of_search(id: Int, stream: Str) -> List<Text> {
-  stream.lines()
-    .map(line => line.words().list())
-    .filter(words => words.get(1) == "{id}")
-    .map(words => (words[..1] + words[2..]).join(" "))
-}
-
-// What a search should send with a count, given the lines that it sends without one.
-fn cut_at_count(count: Int, uncounted: [Text]) -> List<Text> {
-  var found = 0, finished = "finished 0"
-  for at, line in uncounted {
-    if line.starts_with("finished") { finished = line }
-    if line.starts_with("found") { found += 1 }
-    if found > count { return uncounted[..at] + ["ended count_limit {finished}"] }
+// What a search should send with a count, given what it sends without one.
+fn cut_at_count(count: Int, uncounted: Report) -> List<Line> {
+  var found = 0, finished_size = 0
+  for at, line in uncounted.lines {
+    if line is :finished(size) { finished_size = size }
+    if line is :found(_) { found += 1 }
+    if found > count {
+      return uncounted.lines[..at] + [:ended("count_limit finished {finished_size}")]
+    }
   }
 
-  uncounted
+  uncounted.lines
 }
 
 test "with any count, a search sends what it would without one, up to the combination too many" (
@@ -787,9 +755,9 @@ test "with any count, a search sends what it would without one, up to the combin
   with_server(() => {
     expect upload("ann", "random", plain.source()) == "saved {plain.parts.size}"
     request = "search random {plain.service()} {options.join(" ")}"
-    uncounted = lines_of_search(1, send("ann", request))
-    for count in 1..=uncounted.count(line => line.starts_with("found")) + 1 {
-      expect lines_of_search(count, send("bo", "{request} count {count}"))
+    uncounted = Report(1, send("ann", request))
+    for count in 1..=uncounted.found.size + 1 {
+      expect Report(count, send("bo", "{request} count {count}")).lines
         == cut_at_count(count, uncounted)
     }
   })
@@ -798,16 +766,16 @@ test "with any count, a search sends what it would without one, up to the combin
 test "searches that run at once each have their own count" {
   counts = [3, 7, 1, 6]
   with_shop(() => {
-    uncounted = lines_of_search(1, send("ann", "search shop writes"))
+    uncounted = run_search("ann", "shop writes")
     requests =
       counts.map(count => "search shop writes count {count}\n").join("") + "search shop writes"
     streams = simulate(only: [], () => tasks.map(["bo", "cy"], name => send(name, requests)))
     for stream in streams {
       for at, count in counts {
-        expect lines_of_search(at + 1, stream) == cut_at_count(count, uncounted)
+        expect Report(at + 1, stream).lines == cut_at_count(count, uncounted)
       }
 
-      expect lines_of_search(counts.size + 1, stream) == uncounted
+      expect Report(counts.size + 1, stream).lines == uncounted.lines
     }
   })
 }
@@ -842,12 +810,11 @@ fn start_stalled_search(connection: Str, limits: Str = "") {
   wait(1s)
 }
 
-// Checks that the client got every combination of the layers up to a size, each just once.
+// Checks that the client got every combination of the layers up to a size.
 fn expect_layers_up_to(finished_size: Size, stream: Str) {
-  found = stream.lines().filter_map(line => line.strip_prefix("found 1 "))
-  expect Set.of(found).size == found.size
+  found = Report(1, stream).found
   for size in 1..=finished_size {
-    expect found.count(members => members.words().count() == size) == 3.pow(size)
+    expect found.count(members => size_of(members) == size) == 3.pow(size)
   }
 }
 
@@ -964,14 +931,11 @@ test "however searches and cancels race, each search ends once and claims only w
     streams = simulate(only: [], () => tasks.map(["ann", "bo"], name => send(name, requests)))
     for stream in streams {
       expect stream.lines().has("up") and stream.lines().has("ended 2 complete")
-      for id in ["1", "2"] {
-        lines = stream.lines().filter(line => line.words().get(1) == id)
-        expect lines[0] == "started {id}"
-        expect lines.count(line => line.starts_with("ended")) == 1
-
-        found_count = lines.count(line => line.starts_with("found"))
-        was_cut = lines.last() == "ended {id} canceled finished 0" and found_count == 0
-        expect was_cut or (lines.last() == "ended {id} complete" and found_count == 7)
+      for id in [1, 2] {
+        report = Report(id, stream)
+        was_cut = report.ending == "canceled finished 0" and report.found.is_empty()
+        expect was_cut
+          or (report.ending == "complete" and report.combinations() == shop_combinations)
       }
     }
   })

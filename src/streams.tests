@@ -4,6 +4,7 @@ import net
 import tasks
 import server/scenarios { send_sigterm, set_disk_fault, wait }
 import ./scenes/harness { port_number, with_server }
+import ./scenes/search_report { Report, size_of }
 import ./sketch { Scope, Sketch }
 
 with scenarios
@@ -72,32 +73,14 @@ fn Client.read_through_shutdown(edit self) {
 fn Client.checked_ending(self, id: Int, max_size: Int? = none) -> Text? {
   text = @received.utf8_lossy().replace(padding, "")
   (whole_lines, _) = text.cut_last('\n')
-  var missing = Set.of(@combinations), finished = 0, ending: Text? = none
-  for line in whole_lines.lines() {
-    words = line.words().map(word => copy word)
-    if words.get(1) != "{id}" or words[0] is "started" | "canceling" | "saved" { continue }
-
-    expect ending is none
-    if words[0] == "found" {
-      expect missing.swap_remove(words[2..]) and words[2..].size == finished + 1
-      expect max_size != finished
-    } else if line == "ended {id} complete" {
-      expect missing.is_empty()
-    } else if words[0] == "ended" {
-      expect line == "ended {id} {words[2]} finished {finished}"
-    } else {
-      size = words[2].to_int() else panic("no size in {line}")
-      expect line == "finished {id} {size}" and size > finished
-      finished = size
-      expect missing.all(members => members.size > finished)
-        and finished <= (max_size else finished)
-    }
-
-    if words[0] == "ended" { ending = words[2] }
+  report = Report(id, whole_lines)
+  report.expect_agrees_with(@combinations)
+  if max_size is some(limit) {
+    expect report.finished_size <= limit and report.found.all(members => size_of(members) <= limit)
   }
 
-  if ending == "size_limit" { expect max_size == finished }
-  ending
+  if report.reason() == "size_limit" { expect max_size == report.finished_size }
+  report.reason()
 }
 
 table Cut    | ending: Str {
