@@ -37,6 +37,9 @@ pub fn upload(connection: Str, name: Str, source: Str) -> Text {
   send(connection, "upload {name}\n{source}\nend")
 }
 
+pub const search_usage: Text = "error usage search MODEL SERVICE [seconds N] [size N] [count N] "
+  + "[broken LIST] [only LIST] [except LIST]"
+
 // ## Models
 
 // Three copies of a database, two of which share a rack. Both racks are on the same two feeds.
@@ -66,4 +69,14 @@ pub fn with_model(name: Str, source: Str, scenario: fn()) {
     expect upload("ann", name, source) == "saved {source.lines().size}"
     scenario()
   })
+}
+
+pub const pool_hosts: List<Text> = List.filled_by(300, i => "host-{i + 1}")
+
+// Each of three racks holds a hundred hosts, and the service needs half of them all.
+pub fn pool() -> Text {
+  var source = "service web needs 150 of {pool_hosts.join(" ")}"
+  for rack in 1..=3 { source.add("\ncomponent rack-{rack}") }
+  for i, host in pool_hosts { source.add("\ncomponent {host} needs rack-{i / 100 + 1}") }
+  source
 }

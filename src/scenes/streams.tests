@@ -3,9 +3,9 @@
 import net
 import tasks
 import server/scenarios { send_sigterm, set_disk_fault, wait }
-import ./scenes/harness { port_number, with_server }
-import ./scenes/search_report { Report, size_of }
-import ./sketch { Scope, Sketch }
+import ./harness { port_number, with_server }
+import ./search_report { Report, size_of }
+import ../sketch { Scope, Sketch }
 
 with scenarios
 
