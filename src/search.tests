@@ -1,7 +1,7 @@
 import ./model_text
 import ./outage { Outage }
 import ./question { Question }
-import ./sketch { Scope, Sketch }
+import ./sketch { Problem, Scope, Sketch }
 
 fn start(source: Str, service: Str) -> Search {
   model = Frozen.of(model_text.parse(source))
@@ -89,15 +89,15 @@ fn expect_plain_answers(
 test "a search finds just what trying every outage finds, smallest first" (seed: u64) {
   for offset in 0..20 {
     plain = Sketch(seed *% 20 +% u64(offset))
-    expect_plain_answers(plain, plain.combinations())
+    expect_plain_answers(plain, plain.tried_combinations())
   }
 }
 
 test "a search of a model with dozens of components finds just the plain account's combinations" (
   seed: u64,
 ) {
-  (plain, expected) = sketch.large_with_combinations(seed, 50)
-  expect_plain_answers(plain, expected)
+  problem = Problem(seed, 50, :whole)
+  expect_plain_answers(problem.plain, problem.combinations)
 }
 
 test "a narrowed search finds just what trying every further outage finds, smallest first" (
@@ -106,21 +106,20 @@ test "a narrowed search finds just what trying every further outage finds, small
   plain = Sketch(seed)
   for offset in 1..=20 {
     scope = plain.scope(seed +% u64(offset))
-    if plain.further_combinations(scope) is some(expected) {
-      expect_plain_answers(plain, expected, scope)
-    }
+    if plain.is_stopped_by(scope.broken) { continue }
+    expect_plain_answers(plain, plain.tried_combinations(scope), scope)
   }
 }
 
 test "a narrowed search of dozens of components finds just the plain account's combinations" (
   seed: u64,
 ) {
-  (plain, _) = sketch.large_with_combinations(seed, 50)
+  plain = Problem(seed, 50, :whole).plain
   for offset in 1..=5 {
     scope = plain.scope(seed +% u64(offset))
-    if not plain.is_stopped_by(scope.broken) and plain.built_combinations(scope) is some(expected) {
-      expect_plain_answers(plain, expected, scope)
-    }
+    if plain.is_stopped_by(scope.broken) { continue }
+    expected = plain.built_combinations(scope) else continue
+    expect_plain_answers(plain, expected, scope)
   }
 }
 
@@ -309,7 +308,8 @@ test "wherever a pass starts over as a sweep, no combination is missed or repeat
   for offset in 0..5 {
     plain = Sketch(seed *% 5 +% u64(offset))
     for scope in [Scope {}, plain.scope(seed +% 1)] {
-      expected = plain.further_combinations(scope) else continue
+      if plain.is_stopped_by(scope.broken) { continue }
+      expected = plain.tried_combinations(scope)
       for period in 1..=20 {
         expect_plain_answers(plain, expected, scope, sweep_every: period)
       }

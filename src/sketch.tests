@@ -133,16 +133,9 @@ pub fn Sketch.reply(self, service: Int, broken: [Int]) -> Text {
   "down {names(relevant.single_repairs(Set.of(broken).keys())).join(" ")}".trim_end()
 }
 
-// Returns each minimal combination that stops the service, as its members' names.
-pub fn Sketch.combinations(self) -> List<List<Text>> {
-  @outages()
-    .filter(broken => @is_stopped_by(broken) and @single_repairs(broken) == broken)
-    .map(broken => names(broken))
-}
-
 // ## Narrowed questions
 
-// A list that's empty isn't given.
+// A list that's empty isn't given, so `Scope {}` asks about the whole model.
 pub data Scope { broken: List<Int> = [], only: List<Int> = [], except: List<Int> = [] }
 
 pub fn Sketch.components(self) -> List<Int> {
@@ -173,9 +166,12 @@ pub fn Scope.options(self) -> List<Text> {
   options
 }
 
-// Returns each minimal combination of further failures, or none if the service is already down.
-pub fn Sketch.further_combinations(self, scope: Scope) -> List<List<Text>>? {
-  if @is_stopped_by(scope.broken) { return none }
+// ## Two ways to list combinations
+// Each gives the minimal combinations of further failures, as their members' names. If the service
+// is already down, that's just the empty one.
+
+// Tries every outage, so the model has to be small.
+pub fn Sketch.tried_combinations(self, scope: Scope = Scope {}) -> List<List<Text>> {
   @outages()
     .filter(further => {
       further.all(part => scope.may_break(part))
@@ -185,14 +181,10 @@ pub fn Sketch.further_combinations(self, scope: Scope) -> List<List<Text>>? {
     .map(further => names(further))
 }
 
-// ## Larger models
-// These have too many outages to try, so each part's combinations are built from those of its
-// needs. A combination has a bit for each of its members.
-
 const max_ways = 4_000
 
-// Returns none if some part has too many combinations to list quickly. A part that's already down
-// has just the empty one.
+// Builds each part's combinations from those of its needs, with a bit for each member. Returns none
+// if some part has too many to list quickly.
 pub fn Sketch.built_combinations(self, scope: Scope = Scope {}) -> List<List<Text>>? {
   var ways = List<List<u64>>()
   for i, part in @parts {
@@ -231,43 +223,37 @@ fn ways_to_lose(count: Int, needs: [List<u64>]) -> List<u64>? {
   minimal
 }
 
-// Returns a large model and all its combinations, which have at least `members` members in all.
-pub fn large_with_combinations(seed: u64, members: Int) -> (Sketch, List<List<Text>>) {
-  var rng = random.new(seed)
-  loop {
-    plain = Sketch.large(u64(rng.below(1 << 50)))
-    if plain.built_combinations() is some(all) and all.sum(each => each.size) >= members {
-      return (plain, all)
-    }
-  }
-}
-
-// The same for a narrowed question. Longer lists would seldom leave enough combinations.
-pub fn large_with_further_combinations(
-  seed: u64,
-  members: Int,
-) -> (Sketch, Scope, List<List<Text>>) {
-  var rng = random.new(seed)
-  loop {
-    plain = Sketch.large(u64(rng.below(1 << 50)))
-    var components = plain.components()
-    rng.shuffle(edit components)
-    scope = Scope { broken: [components[0]], only: components[2..], except: [components[2]] }
-    if plain.built_combinations(scope) is some(all) and all.sum(each => each.size) >= members {
-      return (plain, scope, all)
-    }
-  }
-}
-
 test "building combinations gives the same ones as trying every outage" (seed: u64) {
   plain = Sketch(seed)
-  expect plain.built_combinations() is some(built)
-    and built.sorted() == plain.combinations().sorted()
+  for scope in [Scope {}, plain.scope(seed +% 1)] {
+    expect plain.built_combinations(scope) is some(built)
+      and built.sorted() == plain.tried_combinations(scope).sorted()
+  }
 }
 
-test "building further combinations gives the same ones as trying every outage" (seed: u64) {
-  plain = Sketch(seed)
-  scope = plain.scope(seed +% 1)
-  expect plain.built_combinations(scope) is some(built)
-    and built.sorted() == (plain.further_combinations(scope) else [[]]).sorted()
+// ## Large problems
+
+pub type Kind = whole | narrowed
+
+// A question about a large model, and all its answers.
+pub data Problem { plain: Sketch, scope: Scope, combinations: List<List<Text>> }
+
+// Draws a problem whose combinations have at least `members` members in all.
+pub fn Problem.new(seed: u64, members: Int, kind: Kind) -> Problem {
+  var rng = random.new(seed)
+  loop {
+    plain = Sketch.large(u64(rng.below(1 << 50)))
+    var scope = Scope {}
+    if kind is :narrowed {
+      // Longer lists would seldom leave enough combinations.
+      var components = plain.components()
+      rng.shuffle(edit components)
+      scope = Scope { broken: [components[0]], only: components[2..], except: [components[2]] }
+    }
+
+    combinations = plain.built_combinations(scope) else continue
+    if combinations.sum(each => each.size) >= members {
+      return Problem { plain, scope, combinations }
+    }
+  }
 }

@@ -54,7 +54,7 @@ test "the stream of a random model has just the plain account's combinations" {
       expect upload("ann", "random", plain.source()) == "saved {plain.parts.size}"
       report = run_search("ann", "random {plain.service()}")
       expect report.id == id
-      report.expect_agrees_with(plain.combinations())
+      report.expect_agrees_with(plain.tried_combinations())
     }
   })
 }
@@ -177,10 +177,10 @@ test "a search of a random model, with options in any order, finds the plain acc
       rng.shuffle(edit options)
 
       request = "random {plain.service()} {options.join(" ")}"
-      if plain.further_combinations(scope) is some(expected) {
-        run_search("ann", request).expect_agrees_with(expected)
-      } else {
+      if plain.is_stopped_by(scope.broken) {
         expect send("ann", "search {request}") == "error already_down"
+      } else {
+        run_search("ann", request).expect_agrees_with(plain.tried_combinations(scope))
       }
     }
   })

@@ -5,7 +5,7 @@ import tasks
 import server/scenarios { send_sigterm, set_disk_fault, wait }
 import ./harness { port_number, with_server }
 import ./search_report { Report, size_of }
-import ../sketch { Scope, Sketch }
+import ../sketch { Kind, Problem }
 
 with scenarios
 
@@ -22,17 +22,8 @@ type Client {
 }
 
 // Runs a scenario with a client that has uploaded a model with at least this much to report.
-fn with_client(seed: u64, members: Int, scenario: fn(edit Client)) {
-  (plain, combinations) = sketch.large_with_combinations(seed, members)
-  with_question(plain, Scope {}, combinations, scenario)
-}
-
-fn with_question(
-  plain: Sketch,
-  scope: Scope,
-  combinations: [List<Text>],
-  scenario: fn(edit Client),
-) {
+fn with_client(seed: u64, members: Int, kind: Kind, scenario: fn(edit Client)) {
+  Problem { plain, scope, combinations } = Problem(seed, members, kind)
   options = scope.options().join(" ").replace(" p", " {padding}p").replace(",", ",{padding}")
   with_server(() => {
     socket = net.connect("127.0.0.1", port_number) catch e { panic("{e}") }
@@ -100,7 +91,7 @@ test "wherever a search is cut off, its lines agree with the plain account" (
   reading: Reading,
   cut: Cut,
 ) {
-  with_client(seed, long_search, (edit client) => client.expect_cut_search(reading, cut))
+  with_client(seed, long_search, :whole, (edit client) => client.expect_cut_search(reading, cut))
 }
 
 test "wherever a narrowed search is cut off, its lines agree with the plain account" (
@@ -109,8 +100,7 @@ test "wherever a narrowed search is cut off, its lines agree with the plain acco
   cut: Cut,
 ) {
   set_time_limit(120s)
-  (plain, scope, combinations) = sketch.large_with_further_combinations(seed, long_search)
-  with_question(plain, scope, combinations, (edit client) => client.expect_cut_search(reading, cut))
+  with_client(seed, long_search, :narrowed, (edit client) => client.expect_cut_search(reading, cut))
 }
 
 fn Client.expect_cut_search(edit self, reading: Reading, cut: Cut) {
@@ -129,7 +119,7 @@ fn Client.expect_cut_search(edit self, reading: Reading, cut: Cut) {
 
 test "a search that's cut off before its count ends as any other does" {
   cut = each(Cut.all)
-  with_client(1, long_search, (edit client) => {
+  with_client(1, long_search, :whole, (edit client) => {
     client.options = "count {client.combinations.size - 1}"
     client.expect_cut_search(100_000, cut)
   })
@@ -137,7 +127,7 @@ test "a search that's cut off before its count ends as any other does" {
 
 test "a count is kept over a search's many turns, and its waits for the client" {
   (held_back, ending) = each((0, "complete"), (1, "count_limit"), (300, "count_limit"))
-  with_client(1, long_search, (edit client) => {
+  with_client(1, long_search, :whole, (edit client) => {
     count = client.combinations.size - held_back
     client.options = "count {count}"
     client.search()
@@ -159,7 +149,7 @@ test "whatever a shutdown interrupts, a client that reads is told how far its se
   disk_delay: Millis,
   pause: Millis,
 ) {
-  with_client(seed, long_search, (edit client) => {
+  with_client(seed, long_search, :whole, (edit client) => {
     set_disk_fault(:slow(Duration.from_ms(disk_delay)), optional: true)
     client.search()
     for _ in 0..uploads { client.send("upload other\ncomponent a\nend") }
@@ -184,7 +174,7 @@ test "when long searches share a connection, canceling one takes nothing from th
   canceled: OneOfThree,
 ) {
   set_time_limit(120s)
-  with_client(seed, long_search, (edit client) => {
+  with_client(seed, long_search, :whole, (edit client) => {
     for _ in 1..=3 { client.search() }
     client.read(reading)
     client.send("cancel {canceled}")
@@ -202,7 +192,7 @@ test "a search with a size limit gives every combination of up to that size, and
   seed: u64,
   max_size: MaxSize,
 ) {
-  with_client(seed, 50, (edit client) => {
+  with_client(seed, 50, :whole, (edit client) => {
     client.search(max_size)
     client.read()
     ending = client.checked_ending(1, max_size)
@@ -216,7 +206,7 @@ test "a search with a size limit gives every combination of up to that size, and
 test "a client that reads nothing for a minute is dropped, and told of no size that it didn't get" {
   pause = each(59s, 60_100ms, 62s, 5m)
   seconds = each(30, 600)
-  with_client(u64(each(1..=3)), long_search, (edit client) => {
+  with_client(u64(each(1..=3)), long_search, :whole, (edit client) => {
     client.search(seconds: seconds)
     client.read(100_000)  // A reset discards whatever hasn't been read.
     wait(pause)
@@ -231,7 +221,7 @@ test "a client that reads nothing for a minute is dropped, and told of no size t
 
 test "a search that's given no time limit runs for 60 seconds" {
   (time, ending) = each((59_500ms, "complete"), (60_500ms, "timed_out"))
-  with_client(1, long_search, (edit client) => {
+  with_client(1, long_search, :whole, (edit client) => {
     client.send("search random {client.service}")
     wait(30s)
     client.read(100_000)  // so that it isn't dropped
