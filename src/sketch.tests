@@ -4,8 +4,8 @@ import random
 pub type Amount = all | any | at_least(Int)
 pub data Part { can_break: Bool, amount: Amount, needs: List<Int> }
 
-// Part i is named "p{i}", and needs only earlier parts. The last one is the service.
-pub data Sketch { parts: List<Part> }
+// A part needs only earlier ones, and the last is the service. Its name is a prefix and its number.
+pub data Sketch { parts: List<Part>, prefix: Text = "p" }
 
 // Returns a model that's small enough to try all of its outages.
 pub fn Sketch.new(seed: u64) -> Sketch { draw(seed, least: 1, spread: 7, max_components: 9) }
@@ -71,12 +71,16 @@ fn draw(seed: u64, least: Int, spread: Int, max_components: Int) -> Sketch {
   Sketch { parts }
 }
 
-pub fn Sketch.service(self) -> Text { "p{@parts.size - 1}" }
+pub fn Sketch.name(self, part: Int) -> Text { "{@prefix}{part}" }
+
+pub fn Sketch.names(self, parts: [Int]) -> List<Text> { parts.map(part => @name(part)).sorted() }
+
+pub fn Sketch.service(self) -> Text { @name(@parts.size - 1) }
 
 pub fn Sketch.source(self) -> Text {
   var source = ""
   for i, part in reverse @parts {
-    source.add("\n{if part.can_break { "component" } else { "service" }} p{i}")
+    source.add("\n{if part.can_break { "component" } else { "service" }} {@name(i)}")
     if part.needs.is_empty() { continue }
     amount: Text = match part.amount {
       :all => "all"
@@ -84,13 +88,11 @@ pub fn Sketch.source(self) -> Text {
       :at_least(count) => "{count}"
     }
 
-    source.add(" needs {amount} of {names(part.needs).join(" ")}")
+    source.add(" needs {amount} of {@names(part.needs).join(" ")}")
   }
 
   source
 }
-
-pub fn names(parts: [Int]) -> List<Text> { parts.map(i => "p{i}").sorted() }
 
 // Returns every set of parts that could be broken together.
 pub fn Sketch.outages(self) -> List<List<Int>> {
@@ -124,13 +126,13 @@ pub fn Sketch.single_repairs(self, broken: [Int]) -> List<Int> {
 // What a `check` should say. A number that's past the last part stands for an unknown name.
 pub fn Sketch.reply(self, service: Int, broken: [Int]) -> Text {
   for i in broken {
-    part = @parts.get(i) else return "error no_such_piece p{i}"
-    if not part.can_break { return "error not_a_component p{i}" }
+    part = @parts.get(i) else return "error no_such_piece {@name(i)}"
+    if not part.can_break { return "error not_a_component {@name(i)}" }
   }
 
   relevant = Sketch { parts: @parts[..service + 1] }
   if not relevant.is_stopped_by(broken) { return "up" }
-  "down {names(relevant.single_repairs(Set.of(broken).keys())).join(" ")}".trim_end()
+  "down {@names(relevant.single_repairs(Set.of(broken).keys())).join(" ")}".trim_end()
 }
 
 // ## Narrowed questions
@@ -157,10 +159,14 @@ pub fn Scope.may_break(self, part: Int) -> Bool {
   not @broken.has(part) and not @except.has(part) and (@only.is_empty() or @only.has(part))
 }
 
-pub fn Scope.options(self) -> List<Text> {
+pub fn Sketch.options(self, scope: Scope) -> List<Text> {
   var options = List<Text>()
-  for (option, parts) in [("broken", @broken), ("only", @only), ("except", @except)] {
-    if not parts.is_empty() { options.push("{option} {names(parts).join(",")}") }
+  for (option, parts) in [
+    ("broken", scope.broken),
+    ("only", scope.only),
+    ("except", scope.except),
+  ] {
+    if not parts.is_empty() { options.push("{option} {@names(parts).join(",")}") }
   }
 
   options
@@ -178,7 +184,7 @@ pub fn Sketch.tried_combinations(self, scope: Scope = Scope {}) -> List<List<Tex
         and @is_stopped_by(scope.broken + further)
         and further.all(part => @single_repairs(scope.broken + further).has(part))
     })
-    .map(further => names(further))
+    .map(further => @names(further))
 }
 
 const max_ways = 4_000
@@ -200,7 +206,7 @@ pub fn Sketch.built_combinations(self, scope: Scope = Scope {}) -> List<List<Tex
   }
 
   all_parts = List.filled_by(@parts.size, i => Int(i))
-  ways[ways.size - 1].map(bits => names(all_parts.filter(i => ((bits >> i) & 1) == 1)))
+  ways[ways.size - 1].map(bits => @names(all_parts.filter(i => ((bits >> i) & 1) == 1)))
 }
 
 // Returns the minimal ways to lose `count` needs, given the ways to lose each.
@@ -239,10 +245,10 @@ pub type Kind = whole | narrowed
 pub data Problem { plain: Sketch, scope: Scope, combinations: List<List<Text>> }
 
 // Draws a problem whose combinations have at least `members` members in all.
-pub fn Problem.new(seed: u64, members: Int, kind: Kind) -> Problem {
+pub fn Problem.new(seed: u64, members: Int, kind: Kind, prefix: Str = "p") -> Problem {
   var rng = random.new(seed)
   loop {
-    plain = Sketch.large(u64(rng.below(1 << 50)))
+    plain = Sketch { ..Sketch.large(u64(rng.below(1 << 50))), prefix }
     var scope = Scope {}
     if kind is :narrowed {
       // Longer lists would seldom leave enough combinations.

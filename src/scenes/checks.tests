@@ -80,7 +80,8 @@ test "a check of any piece, with names in any order or repeated, gets the plain 
       if rng.below(4) == 0 { broken.push(rng.below(plain.parts.size + 2)) }
       rng.shuffle(edit broken)
 
-      request = "check random p{service} {broken.map(i => "p{i}").join(" ")}"
+      items = broken.map(part => plain.name(part))
+      request = "check random {plain.name(service)} {items.join(" ")}"
       expect send("ann", request) == plain.reply(service, broken)
     }
   })

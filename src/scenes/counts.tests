@@ -94,7 +94,7 @@ test "with any count, a search sends what it would without one, up to the combin
   has_size: Bool,
 ) {
   plain = Sketch(seed)
-  var options: List<Text> = if is_narrowed { plain.scope(seed +% 1).options() } else { [] }
+  var options: List<Text> = if is_narrowed { plain.options(plain.scope(seed +% 1)) } else { [] }
   if has_size { options.push("size {1 + seed % 3}") }
 
   with_server(() => {

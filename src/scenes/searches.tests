@@ -173,7 +173,7 @@ test "a search of a random model, with options in any order, finds the plain acc
     expect upload("ann", "random", plain.source()) == "saved {plain.parts.size}"
     for offset in 1..=5 {
       scope = plain.scope(seed +% u64(offset))
-      var options = scope.options(), rng = random.new(seed)
+      var options = plain.options(scope), rng = random.new(seed)
       rng.shuffle(edit options)
 
       request = "random {plain.service()} {options.join(" ")}"

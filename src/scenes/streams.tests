@@ -9,8 +9,8 @@ import ../sketch { Kind, Problem }
 
 with scenarios
 
-// Work takes no time here, so names are padded to make a search wait for its client.
-const padding: Text = "_".repeat(60)
+// Work takes no time here, so names are long, to make a search wait for its client.
+const long_prefix: Text = "p".pad_start(61, '_')
 
 type Client {
   socket: net.Conn,
@@ -23,12 +23,12 @@ type Client {
 
 // Runs a scenario with a client that has uploaded a model with at least this much to report.
 fn with_client(seed: u64, members: Int, kind: Kind, scenario: fn(edit Client)) {
-  Problem { plain, scope, combinations } = Problem(seed, members, kind)
-  options = scope.options().join(" ").replace(" p", " {padding}p").replace(",", ",{padding}")
+  Problem { plain, scope, combinations } = Problem(seed, members, kind, long_prefix)
+  options = plain.options(scope).join(" ")
   with_server(() => {
     socket = net.connect("127.0.0.1", port_number) catch e { panic("{e}") }
-    var client = Client { socket, service: padding + plain.service(), options, combinations }
-    client.send("upload random{plain.source().replace(" p", " {padding}p")}\nend")
+    var client = Client { socket, service: plain.service(), options, combinations }
+    client.send("upload random{plain.source()}\nend")
     client.read()
     expect replace(edit client.received, []) == "saved {plain.parts.size}\n"
     scenario(edit client)
@@ -62,7 +62,7 @@ fn Client.read_through_shutdown(edit self) {
 
 // Checks each of a search's lines against the plain account, and returns why it ended.
 fn Client.checked_ending(self, id: Int, max_size: Int? = none) -> Text? {
-  text = @received.utf8_lossy().replace(padding, "")
+  text = @received.utf8_lossy()
   (whole_lines, _) = text.cut_last('\n')
   report = Report(id, whole_lines)
   report.expect_agrees_with(@combinations)
