@@ -76,7 +76,7 @@ pub fn search(target: Target, limits: SearchLimits, narrowing: Narrowing) -> Tex
   "started {id}\n"
 }
 
-fn pose_question(model: Frozen<Model>, service_name: Str, narrowing: Narrowing) -> Question {
+pub fn pose_question(model: Frozen<Model>, service_name: Str, narrowing: Narrowing) -> Question {
   spec broken = selected(model, narrowing.broken)
   claim never panics
   claim terminates

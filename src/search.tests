@@ -1,11 +1,12 @@
+import ./commands
 import ./model_text
-import ./outage { Outage }
-import ./question { Question }
+import ./protocol { Narrowing }
 import ./sketch { Problem, Scope, Sketch }
 
-fn start(source: Str, service: Str) -> Search {
-  model = Frozen.of(model_text.parse(source))
-  Search(model, model.find(service) else panic("{service} is missing"))
+// Starts a search as the server does. A plain one is just one with no lists.
+fn start(source: Str, service: Str = "s", narrowing: Narrowing = Narrowing {}) -> Search {
+  question = commands.pose_question(Frozen.of(model_text.parse(source)), service, narrowing)
+  Search(question.remaining, question.service)
 }
 
 fn Search.names(self, members: [PieceId]) -> List<Text> { @branch.best.model.names(members) }
@@ -17,7 +18,7 @@ fn Search.unmeasured_step(edit self) -> List<PieceId>? {
 
 // Returns all the combinations that stop the piece named "s", in alphabetical order.
 fn combinations(source: Str) -> List<Text> {
-  var search = start(source, "s"), found = List<Text>()
+  var search = start(source), found = List<Text>()
   while not search.is_complete {
     if search.unmeasured_step() is some(members) { found.push(search.names(members).join(" ")) }
   }
@@ -49,23 +50,24 @@ test "a component that only matters when the service is already down is in no co
 
 expect combinations("component s") == ["s"]
 
-fn start_narrowed(plain: Sketch, scope: Scope) -> Search {
-  model = Frozen.of(model_text.parse(plain.source()))
-  service = model.find(plain.service()) else panic("the service is missing")
-  parts = model.pieces.map(piece => piece.name[1..].to_int() else panic("not a part's name"))
-  outage = Outage.of(model, parts.map(part => scope.broken.has(part)))
-  may_break = parts.map(part => plain.parts[part].can_break and scope.may_break(part))
-  Search(Question(outage, service, may_break).remaining, service)
+fn start_from_sketch(plain: Sketch, scope: Scope) -> Search {
+  narrowing = Narrowing {
+    broken: plain.names(scope.broken),
+    only: plain.names(scope.only),
+    except: plain.names(scope.except),
+  }
+
+  start(plain.source(), plain.service(), narrowing)
 }
 
 // Few of these searches are long enough for a sweep, so one can be forced every so many steps.
-fn expect_plain_answers(
+fn expect_answers(
   plain: Sketch,
   expected: [List<Text>],
   scope: Scope = Scope {},
   sweep_every: Int? = none,
 ) {
-  var search = start_narrowed(plain, scope), found = List<List<Text>>(), steps = 0
+  var search = start_from_sketch(plain, scope), found = List<List<Text>>(), steps = 0
   while not search.is_complete {
     if sweep_every is some(period) and steps % period == 0 and search.sweep is none {
       search.start_sweep()
@@ -89,7 +91,7 @@ fn expect_plain_answers(
 test "a search finds just what trying every outage finds, smallest first" (seed: u64) {
   for offset in 0..20 {
     plain = Sketch(seed *% 20 +% u64(offset))
-    expect_plain_answers(plain, plain.tried_combinations())
+    expect_answers(plain, plain.tried_combinations())
   }
 }
 
@@ -97,7 +99,7 @@ test "a search of a model with dozens of components finds just the plain account
   seed: u64,
 ) {
   problem = Problem(seed, 50, :whole)
-  expect_plain_answers(problem.plain, problem.combinations)
+  expect_answers(problem.plain, problem.combinations)
 }
 
 test "a narrowed search finds just what trying every further outage finds, smallest first" (
@@ -107,7 +109,7 @@ test "a narrowed search finds just what trying every further outage finds, small
   for offset in 1..=20 {
     scope = plain.scope(seed +% u64(offset))
     if plain.is_stopped_by(scope.broken) { continue }
-    expect_plain_answers(plain, plain.tried_combinations(scope), scope)
+    expect_answers(plain, plain.tried_combinations(scope), scope)
   }
 }
 
@@ -119,28 +121,21 @@ test "a narrowed search of dozens of components finds just the plain account's c
     scope = plain.scope(seed +% u64(offset))
     if plain.is_stopped_by(scope.broken) { continue }
     expected = plain.built_combinations(scope) else continue
-    expect_plain_answers(plain, expected, scope)
+    expect_answers(plain, expected, scope)
   }
 }
 
 // ## Effort
 
+const only_racks: Narrowing = Narrowing { only: ["rack*"] }
+
 // Returns the number of combinations of each size that stop "s", or none if that takes too long.
-fn counts_within(max_steps: Size, source: Str) -> Map<Int, Int>? {
-  count_by_size(max_steps, start(source, "s"))
-}
-
-// The same, if only the components whose names begin with "rack" may break.
-fn rack_counts_within(max_steps: Size, source: Str) -> Map<Int, Int>? {
-  model = Frozen.of(model_text.parse(source))
-  service = model.find("s") else panic("s is missing")
-  racks = model.pieces.map(piece => piece.name.starts_with("rack"))
-  question = Question(Outage(model), service, racks)
-  count_by_size(max_steps, Search(question.remaining, service))
-}
-
-fn count_by_size(max_steps: Size, take search: Search) -> Map<Int, Int>? {
-  var counts = Map<Int, Int>()
+fn counts_within(
+  max_steps: Size,
+  source: Str,
+  narrowing: Narrowing = Narrowing {},
+) -> Map<Int, Int>? {
+  var search = start(source, narrowing: narrowing), counts = Map<Int, Int>()
   for _ in 0..max_steps {
     if search.unmeasured_step() is some(members) { counts.increment(members.size) }
     if search.is_complete { return counts }
@@ -167,7 +162,7 @@ test "the sizes that a large pool can survive are finished without trying their 
   var source = "service s needs 50 of {numbered("host", 100)}\ncomponent feed-a\ncomponent feed-b\n"
   for i in 0..100 { source.add("component host{i} needs any of feed-a feed-b\n") }
 
-  var search = start(source, "s"), found = List<List<Text>>()
+  var search = start(source), found = List<List<Text>>()
   for _ in 0..20 {
     if search.unmeasured_step() is some(members) { found.push(search.names(members)) }
   }
@@ -200,7 +195,7 @@ test "a question about three racks takes a few steps, however many hosts they ho
     source.add("component host{i} needs any of rack{i % 3} rack{(i + 1) % 3}\n")
   }
 
-  expect rack_counts_within(30, source) == Map.of_pairs([(2, 3)])
+  expect counts_within(30, source, only_racks) == Map.of_pairs([(2, 3)])
 }
 
 test "a question about racks takes a few steps if only two matter, however many paths lead to them" {
@@ -213,7 +208,7 @@ test "a question about racks takes a few steps if only two matter, however many 
     }
   }
 
-  expect rack_counts_within(30, source) == Map.of_pairs([(2, 1)])
+  expect counts_within(30, source, only_racks) == Map.of_pairs([(2, 1)])
 }
 
 test "a question about many racks doesn't try every outage of each site's few" {
@@ -227,7 +222,7 @@ test "a question about many racks doesn't try every outage of each site's few" {
     }
   }
 
-  expect rack_counts_within(2_000, source) == Map.of_pairs([(2, 100)])
+  expect counts_within(2_000, source, only_racks) == Map.of_pairs([(2, 100)])
 }
 
 // Each of 40 services needs two of its three copies, and a copy needs its rack and the three
@@ -251,7 +246,7 @@ test "a search of three racks takes a few steps, even if it isn't narrowed" {
 }
 
 test "a question about 15 racks takes fewer steps than they have outages" {
-  expect rack_counts_within(1 << 15, tiers(15, "component")) == Map.of_pairs([(2, 15)])
+  expect counts_within(1 << 15, tiers(15, "component"), only_racks) == Map.of_pairs([(2, 15)])
 }
 
 // Takes a search through each size that has few outages to try, and expects it to need only a few
@@ -276,7 +271,7 @@ fn expect_quick_sizes(take search: Search, components: Int) {
 
 test "a search in which nothing may break is quick too" {
   plain = Sketch.tiered(0)
-  expect_quick_sizes(start_narrowed(plain, Scope { except: plain.components() }), 0)
+  expect_quick_sizes(start_from_sketch(plain, Scope { except: plain.components() }), 0)
 }
 
 test "however it's worded, a search takes a few steps for each outage that it could try" (
@@ -289,7 +284,7 @@ test "however it's worded, a search takes a few steps for each outage that it co
     for scope in [Scope {}, Scope { only: racks }, plain.scope(seed +% 1)] {
       if plain.is_stopped_by(scope.broken) { continue }
       components = plain.components().count(part => scope.may_break(part))
-      expect_quick_sizes(start_narrowed(plain, scope), components)
+      expect_quick_sizes(start_from_sketch(plain, scope), components)
     }
   }
 }
@@ -310,9 +305,7 @@ test "wherever a pass starts over as a sweep, no combination is missed or repeat
     for scope in [Scope {}, plain.scope(seed +% 1)] {
       if plain.is_stopped_by(scope.broken) { continue }
       expected = plain.tried_combinations(scope)
-      for period in 1..=20 {
-        expect_plain_answers(plain, expected, scope, sweep_every: period)
-      }
+      for period in 1..=20 { expect_answers(plain, expected, scope, sweep_every: period) }
     }
   }
 }
