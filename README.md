@@ -193,4 +193,4 @@ A model's reader has to add each piece under a new name, after those that it nee
 - **model** says what a model means, **model_text** reads one, and **outage** works out what's down.
 - **selection** finds the components that names and patterns stand for. A **question** cuts its model down to what's still up and may break, and a search runs on what remains.
 - **search** walks a tree of assumptions, once for each size. In each **branch**, a **survey** finds what still matters, an **estimate** bounds the size, and **choice** picks what to assume next. A pass that's taking about as long as trying every outage would starts over as a **sweep**, which does just that. Their lemmas are in src/proofs.
-- **talk** serves a connection, with **protocol**, **commands** and the saved **catalog**. A **session** holds its searches, and **worker** runs them on helper threads, in turns that are measured in **effort**. Each has a **transcript**, which makes its lines and says when one is true.
+- **talk** serves a connection, with **request**, **commands** and the saved **catalog**. **answer**, **refusal** and **listing** spell out the replies. A **session** holds its searches, and **worker** runs them on helper threads, in turns that are measured in **effort**. Each has a **transcript**, which makes its lines and says when one is true.

@@ -3,7 +3,7 @@ import error
 import server/rules
 import server/saved_state
 import server/store
-import ./protocol { Refusal }
+import ./refusal { Refusal }
 
 const max_models = 1_000
 

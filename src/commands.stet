@@ -1,13 +1,16 @@
 // Carries out the requests. Each function returns its reply, or fails with a Refusal.
 import cores
 import shared_state
+import ./answer
 import ./catalog
 import ./effort { Effort }
+import ./listing { listing }
 import ./model { Model, PieceId }
 import ./model_text
 import ./outage { Outage }
-import ./protocol { Narrowing, Refusal, SearchId, SearchLimits, Target }
 import ./question { Question }
+import ./refusal { Refusal }
+import ./request { Narrowing, SearchId, SearchLimits, Target }
 import ./selection { are_known, select, selected }
 import ./session { Session }
 
@@ -22,11 +25,9 @@ pub fn upload(name: Str, source: Str) -> Text {
   reply
 }
 
-pub fn models() -> Text {
-  protocol.listing(catalog.names().map(name => "{name}\n").join(""))
-}
+pub fn models() -> Text { listing(catalog.names().map(name => "{name}\n").join("")) }
 
-pub fn show(name: Str) -> Text { protocol.listing(catalog.source_of(name)) }
+pub fn show(name: Str) -> Text { listing(catalog.source_of(name)) }
 
 pub fn delete(name: Str) -> Text {
   catalog.delete(name)
@@ -51,7 +52,7 @@ fn describe_outage(model: Frozen<Model>, service_name: Str, broken: [Text]) -> T
     if model.stops(combination, service) {
       any repairs: List<PieceId> {
         model.lists_repairs(repairs, combination, service)
-          and result == protocol.down_line(model.names(repairs))
+          and result == answer.down_line(model.names(repairs))
       }
     } else {
       result == "up\n"
@@ -64,7 +65,7 @@ fn describe_outage(model: Frozen<Model>, service_name: Str, broken: [Text]) -> T
 
   var effort = Effort()
   repairs = outage.single_repairs([service], edit effort)
-  protocol.down_line(model.names(repairs))
+  answer.down_line(model.names(repairs))
 }
 
 // The search keeps the model as it is now, even if that's later replaced or deleted.

@@ -7,8 +7,8 @@
 part proofs/model_text
 
 import graph
+import ./control { is_control }
 import ./model { max_pieces, Model, Piece }
-import ./protocol
 
 const max_name_size = 64
 
@@ -76,7 +76,7 @@ fn parse_definitions(source: Str) -> Map<Str, Definition> {
   var definitions = Map<Str, Definition>(), line = 0
   for text in source.split('\n') {
     line += 1
-    if text.chars.any(protocol.is_control) { fail ModelError.control_character(line) }
+    if text.chars.any(is_control) { fail ModelError.control_character(line) }
     content = without_comment(line, text)
     if content.is_blank() { continue }
 

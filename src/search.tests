@@ -1,6 +1,6 @@
 import ./commands
 import ./model_text
-import ./protocol { Narrowing }
+import ./request { Narrowing }
 import ./sketch { Problem, Scope, Sketch }
 
 // Starts a search as the server does. A plain one is just one with no lists.

@@ -1,7 +1,8 @@
 // Finds the components that a request's items stand for. An item is a name, or else a pattern.
 import glob
 import ./model { Model, Piece }
-import ./protocol { is_pattern, Refusal }
+import ./refusal { Refusal }
+import ./request { is_pattern }
 
 // Returns a flag for each piece, which is set if one of the items stands for it.
 pub fn select(model: Model, items: [Text]) -> List<Bool> {

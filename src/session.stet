@@ -3,8 +3,10 @@
 // line claims just what the lines before it delivered.
 import shared_state { SharedState, Tx }
 import tasks
-import ./protocol { Ending, Refusal, SearchId, SearchLimits }
+import ./answer { Ending }
 import ./question { Question }
+import ./refusal { Refusal }
+import ./request { SearchId, SearchLimits }
 import ./transcript { Job, Transcript }
 
 pub const max_searches = 8
@@ -120,7 +122,7 @@ pub fn State.end(edit self, edit tx: Tx, id: SearchId, ending: Ending) -> ignora
 
   // Its last line gives the size that its transcript had finished.
   claim if (old @running).get(id) is some(search) {
-    @outbox == old @outbox + protocol.ended_line(id, ending, search.transcript.finished_size)
+    @outbox == old @outbox + answer.ended_line(id, ending, search.transcript.finished_size)
   } else {
     @outbox == old @outbox
   }

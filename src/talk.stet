@@ -5,14 +5,15 @@ import shared_state
 import tasks
 import server/listener
 import ./commands
-import ./protocol { Refusal }
+import ./refusal { Refusal }
+import ./request { Request }
 import ./session { Session }
 import ./worker
 
 const max_request_size = 1 << 20
 
 pub const options: listener.Options = listener.Options {
-  idle_timeout: protocol.max_search_time + 10m,  // A client may just listen for a whole search.
+  idle_timeout: request.max_search_time + 10m,  // A client may just listen for a whole search.
   request_read_timeout: 1m,
   shutdown_timeout: 4s,
   files_per_connection: 0,
@@ -61,11 +62,11 @@ fn serve_requests(edit connection: listener.Connection) {
     line = read_line(edit connection)
     if line.is_blank() { continue }
 
-    reply = respond(edit connection, protocol.parse(line)) catch e {
+    reply = respond(edit connection, request.parse(line)) catch e {
       match e {
         Refusal(refusal) => refusal.reply()
         // The client may be speaking another protocol, so its later lines mustn't run as commands.
-        protocol.UnknownCommand(_) => return
+        request.UnknownCommand(_) => return
         listener.EndReason(reason) => fail reason
       }
     }
@@ -74,7 +75,7 @@ fn serve_requests(edit connection: listener.Connection) {
   }
 }
 
-fn respond(edit connection: listener.Connection, request: protocol.Request) -> Text {
+fn respond(edit connection: listener.Connection, request: Request) -> Text {
   match request {
     :upload(model) => commands.upload(model, read_source(edit connection))
     :models => commands.models()

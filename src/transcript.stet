@@ -1,8 +1,9 @@
 // All that one search has told its client. A line can only be added if it's true, so these claims
 // are the rules under "What a search says" in NOTES.md, wherever the search is cut off.
+import ./answer { Ending }
 import ./model { lists_members, PieceId, size_of }
-import ./protocol { Ending, SearchId, SearchLimits }
 import ./question { Question }
+import ./request { SearchId, SearchLimits }
 
 pub data Job { id: SearchId, question: Frozen<Question>, limits: SearchLimits }
 
@@ -64,9 +65,9 @@ pub fn Transcript.add(edit self, line: Line) -> Text {
 
 pub fn Line.text(self, job: Job) -> Text {
   match self {
-    :found(members) => protocol.found_line(job.id, job.question.remaining.names(members))
-    :finished(size) => protocol.finished_line(job.id, size)
-    :ended(ending, size) => protocol.ended_line(job.id, ending, size)
+    :found(members) => answer.found_line(job.id, job.question.remaining.names(members))
+    :finished(size) => answer.finished_line(job.id, size)
+    :ended(ending, size) => answer.ended_line(job.id, ending, size)
   }
 }
 

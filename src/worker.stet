@@ -4,8 +4,9 @@ import cores
 import shared_state
 import tasks
 import server/slots
+import ./answer { Ending }
 import ./effort { Effort }
-import ./protocol { Ending, SearchLimits }
+import ./request { SearchLimits }
 import ./search { Search }
 import ./session { Session }
 import ./transcript { Job, Transcript }
