@@ -104,37 +104,3 @@ spec fn is_further_failure(
 spec fn along_with(broken: [Bool], further: [Bool]) -> [Bool] {
   range_list(0, broken.size).map(id => broken.get(id) == true or further.get(id) == true)
 }
-
-pub proof fn Question.is_whole_if_not_narrowed(self) {
-  claim every combination: List<Bool> {
-    if is_whole(@outage, @may_break) {
-      @is_answer(combination) == @outage.model.is_minimal(combination, @service)
-    }
-  } by {
-    whole_remains(@outage, @may_break)
-    minimal_is_answer(@outage.model, @outage, @may_break, @service, combination)
-  }
-}
-
-spec fn is_whole(outage: Outage, may_break: [Bool]) -> Bool {
-  not outage.broken.has(true) and may_break == outage.model.pieces.map(piece => piece.is_component)
-}
-
-// The answers hide no danger: any failures that are allowed, and would stop the service, include
-// one. So a question with no answers is about failures that the service survives, even all at once.
-pub proof fn Question.has_answer_within(self, failures: [Bool]) {
-  require is_within(failures, @may_break)
-  require @outage.model.stops(along_with(@outage.broken, failures), @service)
-  claim any answer: List<Bool> { @is_answer(answer) and is_within(answer, failures) }
-  decreases size_of(failures)
-
-  spare = range_list(0, failures.size).first_where(id => {
-    failures.get(id) == true
-      and @outage.model.stops(
-        along_with(@outage.broken, failures.with_item_at(id, false)),
-        @service,
-      )
-  })
-
-  if spare is some(id) { @has_answer_within(failures.with_item_at(id, false)) }
-}

@@ -82,6 +82,7 @@ pub spec fn Line.may_follow(self, earlier: [Line], job: Job) -> Bool {
       and any combination: List<Bool> {
         lists_members(members, combination) and job.is_missing(earlier, combination)
       }
+    // Every answer was sent, so by `Question.has_answer_within`, no outage was overlooked.
     :ended(:complete, _) => every combination: List<Bool> {
       not job.is_missing(earlier, combination)
     }

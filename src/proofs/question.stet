@@ -1,5 +1,48 @@
-// Why the minimal combinations of what remains are just a question's answers.
+// What follows from a question's meaning, and why searching what remains of the model answers it.
 part of question
+
+// ## What the answers tell a user
+
+// Without any lists, the answers are the minimal combinations of the whole model.
+pub proof fn Question.is_whole_if_not_narrowed(self) {
+  claim every combination: List<Bool> {
+    if is_whole(@outage, @may_break) {
+      @is_answer(combination) == @outage.model.is_minimal(combination, @service)
+    }
+  } by {
+    whole_remains(@outage, @may_break)
+    minimal_is_answer(@outage.model, @outage, @may_break, @service, combination)
+  }
+}
+
+spec fn is_whole(outage: Outage, may_break: [Bool]) -> Bool {
+  not outage.broken.has(true) and may_break == outage.model.pieces.map(piece => piece.is_component)
+}
+
+// The answers hide no danger: any failures that are allowed, and would stop the service, include
+// one. So a question with no answers is about failures that the service survives, even all at once.
+//
+// No other proof calls this, because it's a result in itself, so keep it. A transcript only shows
+// that a complete search has sent every answer. This is the other half of README.md's promise that
+// there's then no other way to stop the service.
+pub proof fn Question.has_answer_within(self, failures: [Bool]) {
+  require is_within(failures, @may_break)
+  require @outage.model.stops(along_with(@outage.broken, failures), @service)
+  claim any answer: List<Bool> { @is_answer(answer) and is_within(answer, failures) }
+  decreases size_of(failures)
+
+  spare = range_list(0, failures.size).first_where(id => {
+    failures.get(id) == true
+      and @outage.model.stops(
+        along_with(@outage.broken, failures.with_item_at(id, false)),
+        @service,
+      )
+  })
+
+  if spare is some(id) { @has_answer_within(failures.with_item_at(id, false)) }
+}
+
+// ## Why the minimal combinations of what remains are just the answers
 
 // The pieces that are down are cut off, and those that are up have lost their needs that are down.
 spec fn is_remaining_piece(piece: Piece, outage: Outage, may_break: [Bool], id: Int) -> Bool {
