@@ -46,7 +46,6 @@ These are the ones that neither SPEC.md nor README.md gives.
 - A search pauses for a client that isn't reading, and its time keeps running.
 
 ### Connections
-- Everyone who can reach the server shares all the models.
 - A connection's requests are answered one at a time. So a slow `check` delays what's behind it, even a `cancel`, and the lines of that connection's searches, whose time keeps running. One that names thousands of components in the densest model takes seconds.
 - Blank lines between requests are ignored, and any other line that doesn't begin with a command closes the connection.
 - A line or an upload of over 1 MiB closes the connection. So does 70 minutes without a request, or a line that's left unfinished for a minute.

@@ -1,13 +1,20 @@
 # Smallest Ways to Fail
 
-A TCP server that streams the smallest combinations of broken components that would take a service down. Upload a model of what needs what, and it shows which of your backups share a weakness.
+This is a server that tells you whether your backups really protect a service. You upload a model of what needs what, down to the racks and power feeds. It then sends you the combinations of broken components that would take the service down, smallest first, so you can see which backups share a weakness. You can also ask what one particular outage would do.
+
+## Trying it
+Build the server and start it.
 
     stet build
     tmp/main --port 7000 --data data
 
-It listens on 127.0.0.1, has no sign-in, and keeps its models in the `--data` folder. Stop the server before you move or replace that folder, or a model that it says it saved may go only to the old one.
+It prints `listening on port 7000`, and keeps that terminal until you stop it with Ctrl-C. It keeps its models in the `--data` folder. It listens only on 127.0.0.1 and has no sign-in, so everyone on your machine shares the same models.
 
-The protocol is lines of words, so `nc` will do as a client, and so will bash:
+Its first start also prints three warnings, and none of them means that anything is wrong.
+- The lines that begin with `app:` and `journal:` say that the folder had no data, so the server has started with none. If you set `DATA_THERE=1` for later starts, it will refuse to start when its data is missing.
+- The line that begins with `backup:` says that the server knows of no backup of the folder. It comes at every start, unless you set `BACKUP_SENT=none` or set up the backup that it describes.
+
+The protocol is lines of words over TCP, so `nc` will do as a client, and so will bash. Run this in a second terminal. It uploads a model of a shop, asks about one outage, and then searches for all the ways to stop the shop's writes.
 
 ```bash
 exec 3<>/dev/tcp/127.0.0.1/7000
@@ -27,6 +34,7 @@ search shop writes
 REQUESTS
 sed '/^ended/q' <&3
 ```
+It prints these lines.
 ```text
 saved 8
 down db-1 rack-2
@@ -35,13 +43,15 @@ found 1 rack-1
 finished 1 1
 found 1 feed-a feed-b
 found 1 db-1 db-2
-found 1 db-1 db-3
 found 1 db-1 rack-2
-found 1 db-2 db-3
+found 1 db-1 db-3
 found 1 db-2 rack-2
+found 1 db-2 db-3
 ended 1 complete
 ```
-There are three copies of the database, but losing one rack stops writes.
+The `down` line says that the outage stops writes, and that repairing either `db-1` or `rack-2` would bring them back. Each `found` line gives the search's id, and then one way to stop writes. The first of them shows the weakness: there are three copies of the database, but losing `rack-1` alone is enough.
+
+Stop the server before you move or replace its data folder, or a model that it says it saved may go only to the old one.
 
 ## Models
 A model has a line for each piece, in any order and with no cycles.
