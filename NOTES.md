@@ -34,7 +34,7 @@ These are the ones that neither SPEC.md nor README.md gives.
 - A comma doesn't separate the items of a `check`.
 - Only `*` is special in a pattern. One that has a `?`, a `[` or a backslash matches nothing, since no name has those.
 - `no_such_piece` repeats an item as it was typed.
-- The limit of 100 patterns is on all of a request's lists together, and a repeated pattern counts each time. A pattern's length is in characters, not bytes.
+- A repeated pattern counts toward the limit each time.
 - `seconds`, `size` or `count` may be given twice. Each has to be valid, and the last one counts.
 
 ### Searches
@@ -48,8 +48,6 @@ These are the ones that neither SPEC.md nor README.md gives.
 ### Connections
 - A connection's requests are answered one at a time. So a slow `check` delays what's behind it, even a `cancel`, and the lines of that connection's searches, whose time keeps running. One that names thousands of components in the densest model takes seconds.
 - Blank lines between requests are ignored, and any other line that doesn't begin with a command closes the connection.
-- A line or an upload of over 1 MiB closes the connection. So does 70 minutes without a request, or a line that's left unfinished for a minute.
-- A client that reads nothing for a minute while output is waiting is disconnected. So may be one that reads only a kilobyte a second, since TCP hides such small reads.
 - The server takes as many clients as its memory and file descriptors allow. It allows each the memory for one large search, though a client may run eight. The next is told `bye full`, unless it can take the place of one that has sent nothing.
 - A connection that's reset, as when the server runs out of memory, gets no `ended` line. The last `finished` line still holds.
 - A shutdown goes on answering requests for about 3.5 seconds. A client then has 5 more to read its last lines, or it's reset. So one that has stopped reading makes a shutdown take about 9 seconds.

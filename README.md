@@ -59,7 +59,7 @@ A model has a line for each piece, in any order and with no cycles.
     component NAME [NEEDS]    can break, and is also down if its needs aren't met
     service NAME NEEDS        can't break, and is down only if its needs aren't met
 
-NEEDS is `needs all of A B C`, `needs any of A B C`, `needs 2 of A B C` (at least two have to work), or just `needs A`. The name of a piece or a model is up to 64 ASCII letters, digits and characters from `-_.:/`.
+NEEDS is `needs all of A B C`, `needs any of A B C`, `needs 2 of A B C` (at least two have to work), or just `needs A`. The name of a piece or a model is made of ASCII letters, digits and characters from `-_.:/`.
 
 A line's first `#` begins a comment if it starts the line, or follows a space or a tab. Anywhere else, as in `pdu#1`, the model is refused. That can't catch a stray space: in `component pdu #1 needs feed`, all from the `#` on is a comment, so `pdu` needs nothing.
 
@@ -68,7 +68,7 @@ A model is also refused if a line holds a control character, even in a comment. 
 A model that an earlier version saved may break these rules. You can still list, show, replace and delete it, but a `check` or a `search` gets the refusal that its upload would now get. `show` sends each of its control characters as one space.
 
 ## Requests
-Each request gets one reply, in order. SERVICE may be any piece of the model.
+Each request gets one reply, in order. SERVICE may be any piece of the model. [Limits](#limits) says how large a request may be, and how long it may take.
 
 | Request | Reply |
 |-|-|
@@ -81,8 +81,6 @@ Each request gets one reply, in order. SERVICE may be any piece of the model.
 | `cancel ID` | `canceling ID` |
 
 A refusal is `error CODE`, sometimes with details. The codes are `usage`, `bad_model`, `no_such_model`, `no_such_piece`, `no_such_search`, `not_a_component`, `already_down`, `too_many_models`, `too_many_searches`, `interrupted`, `not_saved` and `maybe_saved`. When the server closes a connection in good order, it says `bye` and one of `unknown_command`, `too_long`, `idle`, `full` or `shutdown`.
-
-So that a web page can't send it requests, the server drops a connection whose first line looks like a web request, with no reply and no `bye`. `check edge HTTP/2` looks like one. Send a blank line before it to avoid that. Later lines aren't affected.
 
 ## Searches
 A search's lines arrive between replies, so you can go on sending requests, and start more searches.
@@ -97,12 +95,57 @@ A search's lines arrive between replies, so you can go on sending requests, and 
 
 `ended` is always a search's last line. Searches end with their connection, even if you close only its sending side.
 
-`search shop writes count 20` sends just the first 20 combinations of the same search without `count`. A count is from 1 to 1,000,000,000. The search ends with `count_limit` when it comes to one more, which it doesn't send. Until then it goes on as usual, so it may send all 20 and still end `complete`, or run out of time while it looks for another.
+`search shop writes count 20` sends just the first 20 combinations of the same search without `count`. The search ends with `count_limit` when it comes to one more, which it doesn't send. Until then it goes on as usual, so it may send all 20 and still end `complete`, or run out of time while it looks for another.
+
+## Narrowing a search
+    search shop writes broken rack-2         With rack-2 out, what else would stop writes?
+    search shop writes only rack-*,feed-*    Which racks and feeds would do it?
+
+| Option | Meaning |
+|-|-|
+| `broken LIST` | These components are already broken, and stay so. It wins over the other two. |
+| `only LIST` | Just these may break besides. Without it, any may. |
+| `except LIST` | These may not break, even if `only` has them. |
+
+The search sends the combinations of further failures, and their order, `size` and `finished` count just those. A component that may not break still goes down when its needs aren't met, and takes down what depends on it. If `broken` alone stops the service, the reply is `error already_down`.
+
+**`finished` and `complete` speak of the narrowed question alone.** `search shop writes only db-3` finds nothing and ends `complete`. That means that losing `db-3` wouldn't stop writes, and not that nothing would.
+
+### Names and patterns
+A LIST is one word, of items separated by commas. An item is a name, or a pattern if it has a `*`. Each `*` matches any run of characters, even none, and a pattern stands for every component whose whole name it matches, in the same letter case. It never matches a service, and MODEL and SERVICE are never patterns. Items may overlap or repeat.
+
+Every item is checked, even one that another option overrides.
+
+| Slip | Reply |
+|-|-|
+| An unknown name, or a pattern that matches no component | `error no_such_piece ITEM` |
+| A service's name | `error not_a_component NAME` |
+| A missing LIST, an empty item, or one of the three options twice | `error usage` |
+| Too many patterns, or one that's too long | `error usage` |
+
+## Limits
+| What | Limit |
+|-|-|
+| A name | 64 characters |
+| A model | 10,000 pieces, and 1 MiB of text |
+| A request's line | 1 MiB |
+| Models on the server | 1,000 |
+| Searches at once on a connection | 8 |
+| A search's `seconds` | 1 to 3,600, which is an hour |
+| A search's `size` | at least 1 |
+| A search's `count` | 1 to 1,000,000,000 |
+| Patterns in a `search` or a `check` | 100 in all its lists together, each of up to 64 characters (not bytes) |
+
+### Connections
+A line or an upload of over 1 MiB closes the connection. So does going 70 minutes without a request, or leaving a line unfinished for a minute.
+
+So that a web page can't send it requests, the server drops a connection whose first line looks like a web request, with no reply and no `bye`. `check edge HTTP/2` looks like one. Send a blank line before it to avoid that. Later lines aren't affected.
 
 If you read slowly, a reply may wait behind several hundred KB of combinations, even the reply to a `cancel`. At 10 ms a line, that can be ten seconds, or minutes if the lines are short. A `check` on a second connection doesn't wait for them. To cut a flood short, give the search a `count`, or close the connection.
 
-A model may have 10,000 pieces and 1 MiB of text, and the server holds 1,000 models. A connection may run 8 searches at once, each for up to an hour.
+If you read nothing for a minute while output is waiting, you're disconnected. That can also happen if you read only a kilobyte a second, since TCP hides such small reads.
 
+### Memory and disk
 Memory isn't rationed. A full catalog, of 1,000 models of 1 MiB, takes a little over 1 GB of memory, and clients and their searches need more. If memory runs short, requests end in a reset of their connection.
 
 Allow 13 GB of disk for a full catalog, or twelve times the size of your models, since old copies stay on disk for a time. Filling the catalog has taken 2.4 GB at the peak, and replacing its models up to 5.8 GB.
@@ -122,33 +165,7 @@ That's on an otherwise idle server, for a client that keeps reading, unless the 
 
 Many searches are far quicker. One of 200 replicated services on 100 shared hosts finds its 5,000 combinations in well under a second. But the problem is exponential, and many models will finish only their smaller sizes. A large quorum may keep a search from completing, even if it changes no answer, and one combination of thousands of members may take minutes.
 
-## Narrowing a search
-    search shop writes broken rack-2         With rack-2 out, what else would stop writes?
-    search shop writes only rack-*,feed-*    Which racks and feeds would do it?
-
-| Option | Meaning |
-|-|-|
-| `broken LIST` | These components are already broken, and stay so. It wins over the other two. |
-| `only LIST` | Just these may break besides. Without it, any may. |
-| `except LIST` | These may not break, even if `only` has them. |
-
-The search sends the combinations of further failures, and their order, `size` and `finished` count just those. A component that may not break still goes down when its needs aren't met, and takes down what depends on it. If `broken` alone stops the service, the reply is `error already_down`.
-
-**`finished` and `complete` speak of the narrowed question alone.** `search shop writes only db-3` finds nothing and ends `complete`. That means that losing `db-3` wouldn't stop writes, and not that nothing would.
-
-Narrowing saves the work too. A question about three racks and 10,000 hosts takes a few hundredths of a second. But if dozens of components may break, the problem is still exponential.
-
-### Names and patterns
-A LIST is one word, of items separated by commas. An item is a name, or a pattern if it has a `*`. Each `*` matches any run of characters, even none, and a pattern stands for every component whose whole name it matches, in the same letter case. It never matches a service, and MODEL and SERVICE are never patterns. Items may overlap or repeat.
-
-Every item is checked, even one that another option overrides.
-
-| Slip | Reply |
-|-|-|
-| An unknown name, or a pattern that matches no component | `error no_such_piece ITEM` |
-| A service's name | `error not_a_component NAME` |
-| A missing LIST, an empty item, or one of the three options twice | `error usage` |
-| Over 100 patterns in a `search` or a `check`, or one of over 64 characters | `error usage` |
+Narrowing a search saves work. A question about three racks and 10,000 hosts takes a few hundredths of a second. But if dozens of components may break, the problem is still exponential.
 
 ## What's proved
 These hold for every model and request, as the server has read them. Reading them, and spelling out the answers, is only tested.
