@@ -91,7 +91,7 @@ A search's lines arrive between replies, so you can go on sending requests, and 
 | `finished ID N` | Every combination of N or fewer has been sent. N may skip sizes that have none. |
 | `ended ID complete` | Every combination of any size has been sent. |
 | `ended ID REASON finished N` | Every combination of N or fewer has been sent, and there may be larger ones that weren't. REASON is `canceled`, `timed_out`, `size_limit` or `closing`. |
-| `ended ID count_limit finished N` | Every combination of N or fewer has been sent, and a larger `count` would show more. |
+| `ended ID count_limit finished N` | Every combination of N or fewer has been sent, and a larger `count` would show more. The one that was held back has N + 1 members, so N may be 0. |
 
 `ended` is always a search's last line. Searches end with their connection, even if you close only its sending side.
 
@@ -167,57 +167,48 @@ Many searches are far quicker. One of 200 replicated services on 100 shared host
 
 Narrowing a search saves work. A question about three racks and 10,000 hosts takes a few hundredths of a second. But if dozens of components may break, the problem is still exponential.
 
-## What's proved
-These hold for every model and request, as the server has read them. Reading them, and spelling out the answers, is only tested.
+## What's proved, and what's only tested
+You can count on the answers. For every model, it's proved that each combination in a search really stops the service, and that the search has missed none in the sizes that it says it finished.
 
-**What a search says**
-- Each combination in a `found` line stops the service, and repairing any one of its members brings the service back. It lists each member once, however many pieces share it.
-- Smaller combinations come first, none comes twice, and none is larger than the `size` that you asked for.
-- A line that says `finished N` comes after every combination of N or fewer, wherever the search is cut off. One that says `complete` comes after them all, and nothing follows `ended`.
-- A search has no more `found` lines than your `count`. It ends with `count_limit finished N` only after just that many, and only if there's another combination that it hasn't sent, of N + 1 members and within your `size`.
-- In a narrowed search, all of that is true of the further failures. Each combination holds only components that may break and aren't broken yet, stops the service along with those that are, and has no member to spare.
+The proofs begin once the server has read your model and your request, and end before it spells out the answer. They say nothing about speed or memory. They take Stet's libraries on trust, and assume that the code which matches a pattern or spells out a line returns.
+
+### What's proved
+**A search tells the truth, wherever it's cut off.**
+- Each combination stops the service, and repairing any one of its members brings the service back. It lists each member once, however many pieces share it.
+- Smaller combinations come first, none comes twice, and none is larger than your `size`.
+- A line that says `finished N` comes after every combination of N or fewer. One that says `complete` comes after them all, and nothing follows `ended`.
 - Once a search has ended `complete`, any outage that it allows and that would stop the service includes a combination that it sent. So if it sent none, the service survives losing every component that may break, all at once. After any other ending, there may be more ways to stop it.
-- Each step of a search ends, doesn't panic, and brings it nearer to being complete. Nothing is proved about speed or memory, so the ten seconds above are only tested.
+- A search sends no more combinations than your `count`. It ends with `count_limit finished N` only after just that many, and only if it has held back another, of N + 1 members and within your `size`.
+- In a narrowed search, all of that is true of the further failures. Each combination holds only components that may break and aren't broken yet, and stops the service along with those that are.
+- No step of a search hangs or stops with an internal error, and each one brings it nearer to being complete.
 
-**The way to the client,** in three stages. That they're joined up is only tested.
-- A worker hands over its search's lines in order, skipping and repeating none.
-- The connection queues all that it's handed until that search has ended, and nothing afterward. Ending one search leaves the others as they were.
-- What's taken from the queue is written whole, unless the write fails. After a failed write, no reply or line of a search is sent.
+**A check gives the right answer.** It says `up` or `down` as the model does, with just the right single repairs. Working that out doesn't hang or stop with an internal error.
 
-**Checks**
-- A name finds the piece that has that name, and a model keeps each piece as it was added.
-- A `check` gives the right `up` or `down` for the components that its items stand for, with just the right single repairs. Working out the answer ends, and doesn't panic.
+**Names and lists mean what this page says,** given which names a pattern matches.
+- A name finds the piece that has that name. An item stands for the component that it names, or every component that it matches, and never for a service.
+- A `check` or a `search` is refused if its SERVICE is unknown, or if any item stands for no component. So is a search whose `broken` alone stops the service. Nothing else that the names stand for causes a refusal.
+- What's already broken is just what `broken` stands for. What may break is just what `only` allows, less `except` and `broken`.
 
-**Items,** given which names a pattern matches, which is only tested
-- An item stands for the component that it names, or every component that it matches, and never for a service.
-- A `check` or a `search` is refused if its SERVICE is unknown, or any item in any list stands for no component. So is a search whose `broken` alone stops the service. Nothing else that the names stand for causes a refusal.
-- What's broken in a search is just what `broken` stands for. What may break is just what `only` allows, less `except` and `broken`. Working that out ends, and doesn't panic.
+**Comments and listings don't mislead you.**
+- Dropping a comment keeps all that's before the line's first `#`, and cuts no word short. The line is refused just when that `#` follows something other than a space or a tab.
+- In an `ok N` reply, N is the number of lines that follow. Each control character inside one becomes a space, and the rest is unchanged.
 
-**Comments and listings**
-- Dropping a line's comment keeps all that's before its first `#`, and cuts no word short. It refuses the line just when that `#` follows something other than a space or a tab.
-- Whatever lines are put in an `ok N` reply, N is their number. Each control character inside one becomes a space, and the rest is unchanged.
+### What's only tested
+- **Reading and spelling out.** Tests cover the reading of models and requests, which names a pattern matches, the wording of replies, and which error a refusal gives. They also check that each request gets one reply, and uses the model and the options that you typed. The answers for random models are compared with those of a slow, simple version.
+- **Delivery.** A search's lines are handed on three times on their way to you. Each handover is proved to skip and repeat none, until the search ends or a write fails. It's also proved that ending one search leaves the others alone, and that no reply or line of a search is sent after a failed write. But only tests show that the handovers join up and keep moving, and that an interrupted search gets its `ended` line with the right reason. They cut long searches at random points, with cancels, time limits, bad lines and shutdowns.
+- **Counts.** A search with a `count` is tested to send the same lines as one without, until it comes to a combination too many.
+- **Saved models.** Tests show that a confirmed upload or delete survives a crash, that `show` sends the whole model, and that a search keeps its version of one. They also show that a control character or a misplaced `#` is refused with the right line number, even in a model that was saved earlier.
+- **Speed and fairness.** The ten seconds under [Limits](#limits) are timed on the built server, with drawn models of the largest sizes. Tests also show that a question about a few racks ends quickly, that checks are answered while searches run or patterns are matched, and that costly searches don't starve a small one.
+- **The other limits.** Tests cover the limits on sizes and times, and what happens to a client that's idle, stops reading, begins like a web request, or finds the server full.
 
-The proofs take Stet's libraries on trust, and assume that the functions which spell out a line return.
-
-## What's only tested
-- The rest of reading a request or a model's text, and of spelling out replies and lines. Random models are compared with a plain version. With up to 9 components it tries every outage, and with up to 40 it builds each piece's combinations from those of its needs.
-- Which names a pattern matches, the splitting of a LIST, and the limits on patterns. Every short pattern is compared with a plain matcher.
-- That a request uses the saved model that it names, and a search is started with the lists, `size` and `count` that you typed.
-- How long a search takes. Drawn models with up to 40,000 ways to choose are timed on the built server, and smaller ones have their steps counted, narrowed and not.
-- That a narrowed search of a few racks ends quickly, and that other clients are answered while patterns are matched.
-- That a search with a `count` sends just the lines that it would without one, until it comes to a combination too many. Random models are searched with every count up to one more than they have combinations.
-- That a model with a control character or a misplaced `#` is refused with the right line number, whether it's uploaded now or was saved earlier.
-- That `show` makes its `ok N` reply from all of a model's lines, each with its line ending.
-- That the three stages, which run in different tasks, are joined up and keep moving. Long searches, narrowed or not, are cut at random points by cancels, time limits, bad lines and shutdowns, and one is canceled among several on a connection. Each of their lines is compared with the plain version.
-- That an interrupted search gets its `ended` line, with the right reason, even if a shutdown interrupts a request.
-- The time limits, and what happens to a client that's idle, stops reading, begins like a web request, or finds the server full.
-- Which error a refusal gives, and that each request gets just one reply.
-- That questions are answered during searches, that costly searches don't starve a small one, that a search keeps its version of a model, and that a confirmed upload or delete survives a crash.
-
-A model's reader has to add each piece under a new name, after those that it needs, and with none of them twice. That's checked on every call.
+One rule is checked each time that a model is read. Every piece has to be added under a new name, after those that it needs, and with none of them twice.
 
 ## The code
+Each name in bold is a file in src, and the lemmas are in src/proofs.
 - **model** says what a model means, **model_text** reads one, and **outage** works out what's down.
 - **selection** finds the components that names and patterns stand for. A **question** cuts its model down to what's still up and may break, and a search runs on what remains.
-- **search** walks a tree of assumptions, once for each size. In each **branch**, a **survey** finds what still matters, an **estimate** bounds the size, and **choice** picks what to assume next. A pass that's taking about as long as trying every outage would starts over as a **sweep**, which does just that. Their lemmas are in src/proofs.
-- **talk** serves a connection, with **request**, **commands** and the saved **catalog**. **answer**, **refusal** and **listing** spell out the replies. A **session** holds its searches, and **worker** runs them on helper threads, in turns that are measured in **effort**. Each has a **transcript**, which makes its lines and says when one is true.
+- **search** walks a tree of assumptions, in one pass for each size. In each **branch**, a **survey** finds what still matters, an **estimate** bounds the size, and **choice** picks what to assume next. A pass that's taking about as long as trying every outage would starts over as a **sweep**, which does just that.
+- **talk** serves a connection. **request** reads each request, and **commands** carries it out, with the models in the saved **catalog**. **answer**, **refusal** and **listing** spell out what's sent, and **control** says which characters aren't safe to send.
+- A **session** holds a connection's searches, and **worker** runs them on helper threads, in turns that are measured in **effort**. Each has a **transcript**, which makes its lines and says when one is true.
+
+To check a change, run `stet prove --thorough`, and then `stet test --thorough --scripts`. AGENTS.md says where the tests are.
